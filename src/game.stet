@@ -1,0 +1,90 @@
+// A limited-overs match: when an innings ends, and who has won.
+import ./deliveries {
+  Delivery, Score, balls_per_over, dismissals, legal_balls, score_of, total_runs,
+}
+
+// A thousand overs is as many bars as fit across the picture.
+pub type Overs = Int where 1 <= it <= 1000
+pub type Wickets = Int where 1 <= it <= 10
+
+// How long an innings may last.
+pub data Format { overs: Overs = 20, wickets: Wickets = 10 }
+
+pub fn Format.balls(self) -> Int { @overs * balls_per_over }
+
+pub type Ending = target_reached | all_out | out_of_overs
+
+// Returns none while the innings can go on. Only a chase has a target.
+pub fn Format.ending(self, score: Score, target: Int?) -> Ending? {
+  if target is some(runs) and score.runs >= runs { return :target_reached }
+  if score.wickets >= @wickets { return :all_out }
+  if score.balls >= @balls() { return :out_of_overs }
+  none
+}
+
+pub data Innings { team: Text, deliveries: List<Delivery> = [] }
+
+pub fn Innings.score(self) -> Score { score_of(@deliveries) }
+
+pub data Game { format: Format, first: Innings, chase: Innings? = none }
+
+pub fn Game.target(self) -> Int { @first.score().runs + 1 }
+
+pub type Outcome =
+  | no_chase
+  | chasing(runs_needed: Int, balls_left: Int)
+  | chased(wickets_left: Int)
+  | defended(runs: Int)
+  | tied
+
+spec fn is_right(outcome: Outcome, format: Format, first: [Delivery], chase: [Delivery]) -> Bool {
+  lead = total_runs(first) - total_runs(chase)
+  balls = 6 * format.overs - legal_balls(chase)
+  can_bat_on = balls > 0 and dismissals(chase) < format.wickets
+  match outcome {
+    :no_chase => false
+    :chasing(needed, left) => can_bat_on and lead >= 0 and needed == lead + 1 and left == balls
+    :chased(_) => lead < 0
+    :defended(runs) => not can_bat_on and lead > 0 and runs == lead
+    :tied => not can_bat_on and lead == 0
+  }
+}
+
+pub fn Game.outcome(self) -> Outcome {
+  claim match @chase {
+    some(chase) => is_right(result, @format, @first.deliveries, chase.deliveries)
+    none => result is :no_chase
+  }
+
+  chase = @chase else return :no_chase
+  score = chase.score()
+  needed = @target() - score.runs
+  match @format.ending(score, @target()) {
+    none => :chasing(needed, @format.balls() - score.balls)
+    some(:target_reached) => :chased(@format.wickets - wickets_before_last_ball(chase))
+    some(:all_out | :out_of_overs) => if needed == 1 { :tied } else { :defended(needed - 1) }
+  }
+}
+
+// The match is over as the winning run is made, so a wicket on that delivery doesn't narrow the
+// win.
+fn wickets_before_last_ball(innings: Innings) -> Int {
+  score_of(innings.deliveries[..innings.deliveries.size - 1]).wickets
+}
+
+pub fn Game.headline(self) -> Text {
+  chasers = @chase?.team else ""
+  match @outcome() {
+    :no_chase => if @format.ending(@first.score(), none) is none {
+      "{@first.team} are batting first"
+    } else {
+      "{@first.team} set a target of {@target()}"
+    }
+    :chasing(runs, balls) => {
+      "{chasers} need {runs.with_noun("run")} from {balls.with_noun("ball")}"
+    }
+    :chased(wickets) => "{chasers} won by {wickets.with_noun("wicket")}"
+    :defended(runs) => "{@first.team} won by {runs.with_noun("run")}"
+    :tied => "Match tied"
+  }
+}
