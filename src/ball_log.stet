@@ -1,0 +1,132 @@
+// Reads a match from CSV that has a row for each delivery.
+import csv
+import unicode
+import ./deliveries { Call, Delivery, Runs, Score }
+import ./game { Ending, Format, Game, Innings }
+
+const columns: List<Text> = [
+  "team", "striker", "non_striker", "runs", "extras", "call", "dismissed",
+]
+
+pub type Problem =
+  | bad_csv(csv.ErrorKind)
+  | missing_column(Text)
+  | no_deliveries
+  | blank(column: Text)
+  | bad_number(column: Text)
+  | unknown_call
+  | extras_without_call
+  | call_without_extras
+  | runs_without_bat
+  | same_batter
+  | not_batting
+  | third_innings
+  | innings_ended(Ending)
+
+pub fn Problem.message(self) -> Text {
+  match self {
+    :bad_csv(kind) => "{kind.message()}"
+    :missing_column(name) => "the header has no {name} column"
+    :no_deliveries => "the log has no deliveries"
+    :blank(column) => "{column} is blank"
+    :bad_number(column) => "{column} has to be a whole number from 0 to 999"
+    :unknown_call => "call has to be wide, no-ball, bye, leg-bye, penalty or blank"
+    :extras_without_call => "there are extras, but no call says what kind they are"
+    :call_without_extras => "there's a call, so extras has to be at least 1"
+    :runs_without_bat => "a wide, a bye or a leg-bye has no runs off the bat, so put them in extras"
+    :same_batter => "the striker and the non-striker have the same name"
+    :not_batting => "the dismissed batter is neither the striker nor the non-striker"
+    :third_innings => "this would begin a third innings"
+    :innings_ended(:target_reached) => "the chase has already been won"
+    :innings_ended(:all_out) => "the team is already all out (see --wickets)"
+    :innings_ended(:out_of_overs) => "the team has already used all of its overs (see --overs)"
+  }
+}
+
+pub data BadLog { line: Int, problem: Problem }
+
+fn cell(row: csv.Reader, column: Str) -> Str {
+  unicode.trim(row.get(column) else panic("the header has every column"))
+}
+
+fn read_name(row: csv.Reader, column: Str) -> Text {
+  name = cell(row, column)
+  if name.is_empty() { fail Problem.blank(column) }
+  name
+}
+
+fn read_runs(row: csv.Reader, column: Str) -> Runs {
+  digits = cell(row, column)
+  if digits.is_empty() { return 0 }
+  number = digits.parse_digits(10) else fail Problem.bad_number(column)
+  Runs.of(number) else fail Problem.bad_number(column)
+}
+
+// Returns why a delivery can't have happened as it's written.
+fn contradiction(delivery: Delivery) -> Problem? {
+  if delivery.call is :fair and delivery.extras > 0 { return :extras_without_call }
+  if delivery.call is not :fair and delivery.extras == 0 { return :call_without_extras }
+  if delivery.call is :wide | :bye | :leg_bye and delivery.runs > 0 { return :runs_without_bat }
+  if delivery.striker == delivery.non_striker { return :same_batter }
+  name = try delivery.dismissed
+  if name == delivery.striker or name == delivery.non_striker { none } else { :not_batting }
+}
+
+fn read_delivery(row: csv.Reader) -> Delivery {
+  word = cell(row, "call").lower_ascii()
+  dismissed = cell(row, "dismissed")
+  delivery = Delivery {
+    striker: read_name(row, "striker"),
+    non_striker: read_name(row, "non_striker"),
+    runs: read_runs(row, "runs"),
+    extras: read_runs(row, "extras"),
+    call: Call.all.first_where(call => call.word == word) else fail Problem.unknown_call,
+    dismissed: if dismissed.is_empty() { none } else { dismissed },
+  }
+
+  if contradiction(delivery) is some(problem) { fail problem }
+  delivery
+}
+
+// The match so far. `score` and `target` are those of the latest innings.
+type Scorebook { innings: List<Innings> = [], score: Score = Score {}, target: Int? = none }
+
+fn Scorebook.record(edit self, format: Format, team: Str, take delivery: Delivery) {
+  if @innings.last()?.team != team {
+    if @innings.size == 2 { fail Problem.third_innings }
+    if @innings.size == 1 { @target = @score.runs + 1 }
+    @innings.push(Innings { team })
+    @score = Score {}
+  }
+
+  if format.ending(@score, @target) is some(ending) { fail Problem.innings_ended(ending) }
+  @score.add(delivery)
+  @innings[@innings.size - 1].deliveries.push(delivery)
+}
+
+fn read_rows(text: Str, format: Format) -> Game {
+  if text.is_blank() { fail BadLog { line: 1, problem: :no_deliveries } }
+  var row = csv.named_reader(text, ',')
+  row.rename_columns(name => name.trim().lower_ascii())
+  for name in columns {
+    if not row.names.has(name) {
+      fail BadLog { line: row.line, problem: :missing_column(name) }
+    }
+  }
+
+  var book = Scorebook {}
+  while row.next() {
+    book.record(format, read_name(row, "team"), read_delivery(row)) catch problem {
+      fail BadLog { line: row.line, problem }
+    }
+  }
+
+  first = book.innings.first() else fail BadLog { line: 1, problem: :no_deliveries }
+  Game { format, first, chase: book.innings.get(1) }
+}
+
+pub fn read_game(text: Str, format: Format) -> Game {
+  read_rows(text, format) catch csv.ParseError(e) {
+    fail BadLog { line: e.line, problem: :bad_csv(e.kind) }
+  }
+}

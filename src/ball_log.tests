@@ -1,0 +1,73 @@
+import ./samples { extra, hit }
+
+const header = "team,striker,non_striker,runs,extras,call,dismissed\n"
+
+fn read_short_game(rows: Str) -> Game { read_game(header + rows, Format { overs: 1, wickets: 2 }) }
+
+test "a change of team begins the chase" {
+  game = read_short_game("Owls,Ann,Bea,4,0,,\nOwls,Ann,Bea,0,2,wide,\nFoxes,Cat,Di,1,0,,Di\n")
+  expect game.first == Innings { team: "Owls", deliveries: [hit(4), extra(:wide, 2)] }
+  expect game.chase == Innings {
+    team: "Foxes",
+    deliveries: [Delivery { striker: "Cat", non_striker: "Di", runs: 1, dismissed: "Di" }],
+  }
+}
+
+test "columns come in any order, and spaces, case and other columns don't matter" {
+  text = "\u{feff}Call,bowler, Runs ,extras,dismissed,team,striker,non_striker\r\n"
+    + " No-Ball ,Zed,, 1,,\"Owls, the\", Ann ,Bea\r\n\r\n"
+  expect read_game(text, Format {}).first
+    == Innings { team: "Owls, the", deliveries: [extra(:no_ball)] }
+}
+
+test "each call is read as itself" {
+  calls: List<(Text, Call)> = [
+    ("wide", :wide),
+    ("no-ball", :no_ball),
+    ("bye", :bye),
+    ("leg-bye", :leg_bye),
+    ("penalty", :penalty),
+  ]
+  for (word, call) in calls {
+    expect read_short_game("Owls,Ann,Bea,0,1,{word},").first.deliveries == [extra(call)]
+  }
+}
+
+fn refusal(rows: Str) -> (Int, Problem)? {
+  _ = read_short_game(rows) catch e { return (e.line, e.problem) }
+  none
+}
+
+expect refusal("") == (1, :no_deliveries)
+expect refusal("Owls,Ann,Bea,1") == (2, :bad_csv(:wrong_cell_count))
+expect refusal(",Ann,Bea,1,0,,") == (2, :blank("team"))
+expect refusal("Owls,Ann, ,1,0,,") == (2, :blank("non_striker"))
+expect refusal("Owls,Ann,Bea,-1,0,,") == (2, :bad_number("runs"))
+expect refusal("Owls,Ann,Bea,0,1000,bye,") == (2, :bad_number("extras"))
+expect refusal("Owls,Ann,Bea,99999999999999999999,0,,") == (2, :bad_number("runs"))
+expect refusal("Owls,Ann,Bea,0,1,wid,") == (2, :unknown_call)
+expect refusal("Owls,Ann,Bea,0,1,,") == (2, :extras_without_call)
+expect refusal("Owls,Ann,Bea,0,0,wide,") == (2, :call_without_extras)
+expect refusal("Owls,Ann,Bea,4,1,wide,") == (2, :runs_without_bat)
+expect refusal("Owls,Ann,Ann,0,0,,") == (2, :same_batter)
+expect refusal("Owls,Ann,Bea,0,0,,Cat") == (2, :not_batting)
+expect refusal("Owls,A,B,1,0,,\nFoxes,C,D,0,0,,\nOwls,A,B,1,0,,") == (4, :third_innings)
+
+test "nothing can follow the end of an innings" {
+  expect refusal("Owls,A,B,0,0,,\n".repeat(7)) == (8, :innings_ended(:out_of_overs))
+  expect refusal("Owls,A,B,0,0,,A\n".repeat(3)) == (4, :innings_ended(:all_out))
+  expect refusal("Owls,A,B,1,0,,\n" + "Foxes,C,D,1,0,,\n".repeat(3))
+    == (5, :innings_ended(:target_reached))
+}
+
+test "wides and no-balls don't use up an innings" {
+  expect refusal("Owls,A,B,0,1,wide,\nOwls,A,B,2,1,no-ball,\nOwls,A,B,0,0,,\n".repeat(6)) is none
+}
+
+test "a log needs its whole header" {
+  expect read_game("", Format {}) fails BadLog { line: 1, problem: :no_deliveries }
+  expect read_game("team,striker,runs\n", Format {}) fails BadLog {
+    line: 1,
+    problem: :missing_column("non_striker"),
+  }
+}
