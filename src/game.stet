@@ -72,19 +72,21 @@ fn wickets_before_last_ball(innings: Innings) -> Int {
   score_of(innings.deliveries[..innings.deliveries.size - 1]).wickets
 }
 
-pub fn Game.headline(self) -> Text {
-  chasers = @chase?.team else ""
+// `shorten` fits a team's name to the room that there is for it.
+pub fn Game.headline(self, shorten: fn(Str) -> Text) -> Text {
+  setters = shorten(@first.team)
+  chasers = shorten(@chase?.team else "")
   match @outcome() {
     :no_chase => if @format.ending(@first.score(), none) is none {
-      "{@first.team} are batting first"
+      "{setters} are batting first"
     } else {
-      "{@first.team} set a target of {@target()}"
+      "{setters} set a target of {@target()}"
     }
     :chasing(runs, balls) => {
       "{chasers} need {runs.with_noun("run")} from {balls.with_noun("ball")}"
     }
     :chased(wickets) => "{chasers} won by {wickets.with_noun("wicket")}"
-    :defended(runs) => "{@first.team} won by {runs.with_noun("run")}"
+    :defended(runs) => "{setters} won by {runs.with_noun("run")}"
     :tied => "Match tied"
   }
 }

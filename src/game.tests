@@ -6,7 +6,7 @@ fn reply_to_six(deliveries: [Delivery]) -> Text {
     format: Format { overs: 1, wickets: 2 },
     first: Innings { team: "Owls", deliveries: List.filled(6, hit(1)) },
     chase: Innings { team: "Foxes", deliveries },
-  }.headline()
+  }.headline(team => team)
 }
 
 test "a chase is won by passing the other total" {
@@ -29,6 +29,8 @@ test "a chase is lost or tied only once its balls or wickets have run out" {
 
 test "there's a target only once the first innings has ended" {
   first = Innings { team: "Owls", deliveries: List.filled(6, hit(1)) }
-  expect Game { format: Format { overs: 1 }, first }.headline() == "Owls set a target of 7"
-  expect Game { format: Format { overs: 2 }, first }.headline() == "Owls are batting first"
+  expect Game { format: Format { overs: 1 }, first }.headline(team => team)
+    == "Owls set a target of 7"
+  expect Game { format: Format { overs: 2 }, first }.headline(team => team)
+    == "Owls are batting first"
 }

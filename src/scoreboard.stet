@@ -1,0 +1,35 @@
+// The top of the screen, with the result and each team's score.
+import markup
+import ./deliveries { overs_text }
+import ./game { Game, Innings }
+import ./svg { Block, Font, Rect }
+import ./theme { Side, chart_width, column_width, second_column }
+
+fn team_score(innings: Innings, side: Side, overs: Int) -> List<Html> {
+  score = innings.score()
+  total = "{score.runs}/{score.wickets}"
+  total_font = Font { size: 48, color: side.color, anchor: :end, is_bold: true }
+  team = svg.fitted(innings.team, 24, column_width - 40 - svg.text_width(total, total_font.size))
+  details =
+    "{overs_text(score.balls)} of {overs.with_noun("over")} · {score.extras.with_noun("extra")}"
+  [
+    svg.rect(Rect { x: 0, y: 0, width: 6, height: 54 }, side.color, radius: 3),
+    svg.text(20, 24, team, Font { size: 24, color: theme.ink, is_bold: true }),
+    svg.text(20, 48, details, Font { size: 15 }),
+    svg.text(column_width, 44, total, total_font),
+  ]
+}
+
+pub fn draw(game: Game) -> Block {
+  font = Font { size: 30, color: theme.ink, anchor: :middle, is_bold: true }
+  headline = game.headline(team => svg.fitted(team, font.size, chart_width / 2))
+  var shapes: List<Html> = [
+    svg.text(chart_width / 2, 26, headline, font),
+    svg.moved(0, 54, team_score(game.first, :first, game.format.overs)),
+  ]
+  if game.chase is some(chase) {
+    shapes.push(svg.moved(second_column, 54, team_score(chase, :chase, game.format.overs)))
+  }
+
+  Block { height: 108, shapes }
+}

@@ -1,0 +1,26 @@
+// Lays out the results screen, as a column of cards.
+import ./game { Game }
+import ./scoreboard
+import ./svg { Block, Rect }
+import ./theme { chart_width }
+
+const margin = 16
+const padding = 24
+
+fn card(content: Block) -> Block {
+  area = Rect { x: 0, y: 0, width: chart_width + 2 * padding, height: content.height + 2 * padding }
+  Block {
+    height: area.height,
+    shapes: [svg.rect(area, theme.card, radius: 14), svg.moved(padding, padding, content.shapes)],
+  }
+}
+
+pub fn draw(game: Game) -> Text {
+  cards = svg.stacked([card(scoreboard.draw(game))], margin)
+  page = Block {
+    height: cards.height + 2 * margin,
+    shapes: [svg.moved(margin, margin, cards.shapes)],
+  }
+
+  svg.document(game.headline(team => team), chart_width + 2 * (padding + margin), page)
+}

@@ -1,0 +1,86 @@
+// Shapes and text, in whole pixels. They're styled by attributes and not by CSS, which the SVG
+// renderers in game engines often lack.
+import markup
+import unicode
+import ./theme
+
+pub data Point { x: Int, y: Int }
+pub data Rect { x: Int, y: Int, width: Int, height: Int }
+
+// A drawing whose top is at y = 0.
+pub data Block { height: Int, shapes: List<Html> }
+
+pub type Anchor = start | middle | end
+
+pub data Font {
+  size: Int = 13,
+  color: Str = theme.muted,
+  anchor: Anchor = :start,
+  is_bold: Bool = false,
+}
+
+pub fn text(x: Int, y: Int, words: Str, font: Font = Font {}) -> Html {
+  weight = if font.is_bold { 700 } else { 400 }
+  "<text x='{x}' y='{y}' font-size='{font.size}' font-weight='{weight}' fill='{font.color}' text-anchor='{font.anchor.name}'>{words}</text>\n"
+}
+
+pub fn rect(area: Rect, color: Str, radius: Int = 0) -> Html {
+  "<rect x='{area.x}' y='{area.y}' width='{area.width}' height='{area.height}' rx='{radius}' fill='{color}'/>\n"
+}
+
+pub fn moved(x: Int, y: Int, shapes: [Html]) -> Html {
+  offset = "translate({x} {y})"
+  "<g transform='{offset}'>\n{Html.join(shapes)}</g>\n"
+}
+
+// Puts each block below the one before it.
+pub fn stacked(blocks: [Block], gap: Int) -> Block {
+  var shapes = List<Html>(), height = 0
+  for at, block in blocks {
+    if at > 0 { height += gap }
+    shapes.push(moved(0, height, block.shapes))
+    height += block.height
+  }
+
+  Block { height, shapes }
+}
+
+pub fn document(title: Str, width: Int, content: Block) -> Text {
+  view = "0 0 {width} {content.height}"
+  background = rect(Rect { x: 0, y: 0, width, height: content.height }, theme.background)
+  picture: Html = """
+    <svg xmlns='http://www.w3.org/2000/svg' width='{width}' height='{content.height}' viewBox='{view}' font-family='Helvetica, Arial, sans-serif'>
+    <title>{title}</title>
+    {background}{content.shapes}</svg>
+    """
+  picture.xml() + "\n"
+}
+
+// Estimates a character's width, as a percentage of the font's size. It errs on the wide side,
+// since the viewer chooses the font.
+fn char_width(c: Char) -> Int {
+  match c {
+    'M' | 'W' | 'm' | 'w' | '@' | '%' | '…' => 100
+    'A'..='Z' | '&' => 76
+    ' ' | '.' | ',' | 'i' | 'j' | 'l' | 'f' | 'r' | 't' | '(' | ')' => 36
+    '!'..='~' => 60
+    else => 72 * unicode.char_width(c)
+  }
+}
+
+pub fn text_width(words: Str, size: Int) -> Int {
+  (words.char_list().sum(c => char_width(c)) * size).ceil_div(100)
+}
+
+// Cuts a name short, with an ellipsis, if it's wider than `room`.
+pub fn fitted(name: Str, size: Int, room: Int) -> Text {
+  if text_width(name, size) <= room { return name }
+  var kept = "", width = text_width("…", 100)
+  for grapheme in unicode.graphemes(name) {
+    width += text_width(grapheme, 100)
+    if width * size > room * 100 { break }
+    kept.add(grapheme)
+  }
+
+  "{kept.trim_end()}…"
+}

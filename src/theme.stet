@@ -1,0 +1,19 @@
+// The screen's colors and measures.
+
+pub const background = "#0b1624"
+pub const card = "#142336"
+pub const ink = "#f3f6fa"
+pub const muted = "#9db0c6"
+
+// The teams are blue and amber, which stay distinct for color-blind players.
+pub table Side | color: Str {
+  first        | "#45b5f5"
+  chase        | "#ffb627"
+}
+
+// The width inside a card, which every chart fills.
+pub const chart_width = 1120
+
+// The width of each of two things that stand side by side, and where the second begins.
+pub const column_width = 540
+pub const second_column = chart_width - column_width
