@@ -28,6 +28,10 @@ pub fn rect(area: Rect, color: Str, radius: Int = 0) -> Html {
   "<rect x='{area.x}' y='{area.y}' width='{area.width}' height='{area.height}' rx='{radius}' fill='{color}'/>\n"
 }
 
+pub fn line(from: Point, to: Point, color: Str) -> Html {
+  "<line x1='{from.x}' y1='{from.y}' x2='{to.x}' y2='{to.y}' stroke='{color}'/>\n"
+}
+
 pub fn moved(x: Int, y: Int, shapes: [Html]) -> Html {
   offset = "translate({x} {y})"
   "<g transform='{offset}'>\n{Html.join(shapes)}</g>\n"

@@ -1,0 +1,79 @@
+// Wicket markers. Dismissals often share a spot, as in a hat-trick or when both teams lose a wicket
+// at the same score, so a marker rises until it's clear of the others.
+import markup
+import ./svg { Font, Point }
+import ./theme
+
+pub const radius = 9
+
+// Centers are at least this far apart, across or down, which leaves room for the outlines.
+const spacing = 2 * radius + 3
+
+// A dismissal, and the point on a chart that it belongs to.
+pub data Pin { point: Point, number: Int, label: Text, color: Text }
+
+spec fn are_apart(a: Point, b: Point) -> Bool {
+  (a.x - b.x).abs() > 2 * radius + 2 or (a.y - b.y).abs() > 2 * radius + 2
+}
+
+// Returns the center of each pin's marker, which is at least `lift` above its point.
+fn place(pins: [Pin], lift: Int) -> List<Point> {
+  claim result.size == pins.size
+  claim every at, center in result {
+    center.x == pins[at].point.x and center.y <= pins[at].point.y - lift
+  }
+
+  claim every i in 0..result.size {
+    every j in 0..i { are_apart(result[i], result[j]) }
+  }
+
+  var centers = List<Point>()
+  for pin in pins {
+    var center = Point { x: pin.point.x, y: pin.point.y - lift }
+    while centers.first_where(other => touches(other, center)) is some(other) {
+      center.y = other.y - spacing
+    }
+
+    centers.push(center)
+  }
+
+  centers
+}
+
+fn touches(a: Point, b: Point) -> Bool {
+  (a.x - b.x).abs() < spacing and (a.y - b.y).abs() < spacing
+}
+
+// Returns how far a chart has to move down for all of its markers to be below y = 0.
+fn headroom(centers: [Point]) -> Int {
+  claim result >= 0 and every center in centers { center.y + result > radius }
+
+  var room = 0
+  for center in centers { room = max(room, radius + 1 - center.y) }
+  room
+}
+
+pub fn marker(center: Point, number: Int, label: Str, outline: Str) -> Html {
+  font = Font { size: 11, color: theme.ink, anchor: :middle, is_bold: true }
+  """
+    <g class='wicket'><title>{label}</title>
+    <circle cx='{center.x}' cy='{center.y}' r='{radius}' fill='{theme.wicket}' stroke='{outline}' stroke-width='2'/>
+    {svg.text(center.x, center.y + 4, "{number}", font)}</g>
+
+    """
+}
+
+// Draw the stems and then the markers, after the rest of the chart, so that nothing covers a
+// marker.
+pub data Layer { stems: List<Html>, markers: List<Html>, headroom: Int }
+
+pub fn layer(pins: [Pin], lift: Int) -> Layer {
+  centers = place(pins, lift)
+  var stems = List<Html>(), markers = List<Html>()
+  for at, pin in pins {
+    stems.push(svg.line(pin.point, centers[at], pin.color))
+    markers.push(marker(centers[at], pin.number, pin.label, pin.color))
+  }
+
+  Layer { stems, markers, headroom: headroom(centers) }
+}
