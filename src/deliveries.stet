@@ -63,3 +63,21 @@ pub fn overs_text(balls: Int) -> Text {
   rest = balls % balls_per_over
   if rest == 0 { "{overs}" } else { "{overs}.{rest}" }
 }
+
+// A fall of wicket. `over` counts from 0, and `score` includes the delivery that took it.
+pub data Fall { batter: Text, over: Int, score: Score }
+
+pub fn falls_of(deliveries: [Delivery]) -> List<Fall> {
+  claim result.size == dismissals(deliveries)
+
+  var falls = List<Fall>(), score = Score {}
+  for delivery in deliveries {
+    over = score.balls / balls_per_over
+    score.add(delivery)
+    if delivery.dismissed is some(batter) { falls.push(Fall { batter, over, score }) }
+  }
+
+  falls
+}
+
+pub fn Fall.label(self) -> Text { "{@batter} out, {@score.runs}/{@score.wickets}" }

@@ -16,3 +16,10 @@ test "a batter can be out on a wide" {
 }
 
 expect [0, 5, 12, 15].map(balls => overs_text(balls)) == ["0", "0.5", "2", "2.3"]
+
+test "a wicket on a sixth ball is in that over, and one on the next wide is in the next" {
+  stumped = Delivery { ..extra(:wide), dismissed: "Bea" }
+  falls = falls_of(List.filled(5, hit(1)) + [wicket(), stumped])
+  expect falls.map(fall => fall.over) == [0, 1]
+  expect falls.map(fall => fall.label()) == ["Ann out, 5/1", "Bea out, 6/2"]
+}

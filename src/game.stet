@@ -2,6 +2,7 @@
 import ./deliveries {
   Delivery, Score, balls_per_over, dismissals, legal_balls, score_of, total_runs,
 }
+import ./theme { Side }
 
 // A thousand overs is as many bars as fit across the picture.
 pub type Overs = Int where 1 <= it <= 1000
@@ -27,6 +28,12 @@ pub data Innings { team: Text, deliveries: List<Delivery> = [] }
 pub fn Innings.score(self) -> Score { score_of(@deliveries) }
 
 pub data Game { format: Format, first: Innings, chase: Innings? = none }
+
+pub fn Game.sides(self) -> List<(Innings, Side)> {
+  var sides: List<(Innings, Side)> = [(@first, :first)]
+  if @chase is some(chase) { sides.push((chase, :chase)) }
+  sides
+}
 
 pub fn Game.target(self) -> Int { @first.score().runs + 1 }
 

@@ -1,8 +1,9 @@
 // Wicket markers. Dismissals often share a spot, as in a hat-trick or when both teams lose a wicket
 // at the same score, so a marker rises until it's clear of the others.
 import markup
-import ./svg { Font, Point }
-import ./theme
+import ./deliveries { Fall }
+import ./svg { Block, Font, Point }
+import ./theme { Side }
 
 pub const radius = 9
 
@@ -10,7 +11,7 @@ pub const radius = 9
 const spacing = 2 * radius + 3
 
 // A dismissal, and the point on a chart that it belongs to.
-pub data Pin { point: Point, number: Int, label: Text, color: Text }
+pub data Pin { point: Point, fall: Fall, side: Side }
 
 spec fn are_apart(a: Point, b: Point) -> Bool {
   (a.x - b.x).abs() > 2 * radius + 2 or (a.y - b.y).abs() > 2 * radius + 2
@@ -55,25 +56,22 @@ fn headroom(centers: [Point]) -> Int {
 
 pub fn marker(center: Point, number: Int, label: Str, outline: Str) -> Html {
   font = Font { size: 11, color: theme.ink, anchor: :middle, is_bold: true }
-  """
-    <g class='wicket'><title>{label}</title>
-    <circle cx='{center.x}' cy='{center.y}' r='{radius}' fill='{theme.wicket}' stroke='{outline}' stroke-width='2'/>
-    {svg.text(center.x, center.y + 4, "{number}", font)}</g>
-
-    """
+  disc = svg.circle(center, radius, theme.wicket, outline)
+  svg.group("wicket", label, [disc, svg.text(center.x, center.y + 4, "{number}", font)])
 }
 
-// Draw the stems and then the markers, after the rest of the chart, so that nothing covers a
-// marker.
-pub data Layer { stems: List<Html>, markers: List<Html>, headroom: Int }
-
-pub fn layer(pins: [Pin], lift: Int) -> Layer {
+// Draws the markers over a chart, which grows at the top if they need the room.
+pub fn pinned(chart: Block, pins: [Pin], lift: Int) -> Block {
   centers = place(pins, lift)
-  var stems = List<Html>(), markers = List<Html>()
+  var shapes = copy chart.shapes
   for at, pin in pins {
-    stems.push(svg.line(pin.point, centers[at], pin.color))
-    markers.push(marker(centers[at], pin.number, pin.label, pin.color))
+    shapes.push(svg.line(pin.point, centers[at], pin.side.color))
   }
 
-  Layer { stems, markers, headroom: headroom(centers) }
+  // The markers come last, so that nothing covers one.
+  for at, pin in pins {
+    shapes.push(marker(centers[at], pin.fall.score.wickets, pin.fall.label(), pin.side.color))
+  }
+
+  svg.lowered(Block { height: chart.height, shapes }, headroom(centers))
 }

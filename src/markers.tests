@@ -1,5 +1,8 @@
+import ./deliveries { Score }
+
 fn pin_at(x: Int, y: Int) -> Pin {
-  Pin { point: Point { x, y }, number: 1, label: "", color: "" }
+  fall = Fall { batter: "Ann", over: 0, score: Score {} }
+  Pin { point: Point { x, y }, fall, side: :first }
 }
 
 test "markers with room stay where they belong" {
@@ -12,8 +15,9 @@ test "markers at one spot form a column" {
 }
 
 test "a column that passes the top of the chart gets room" {
-  expect layer([pin_at(5, 100)], 0).headroom == 0
-  expect layer(List.filled(3, pin_at(5, 0)), 0).headroom == 52
+  chart = Block { height: 200, shapes: [] }
+  expect pinned(chart, [pin_at(5, 100)], 0).height == 200
+  expect pinned(chart, List.filled(3, pin_at(5, 0)), 0).height == 252
 }
 
 test "any crowd of markers is placed" (points: List<(u8, u8)>) {

@@ -1,5 +1,6 @@
 // Lays out the results screen, as a column of cards.
 import ./game { Game }
+import ./over_chart
 import ./scoreboard
 import ./svg { Block, Rect }
 import ./theme { chart_width }
@@ -16,7 +17,8 @@ fn card(content: Block) -> Block {
 }
 
 pub fn draw(game: Game) -> Text {
-  cards = svg.stacked([card(scoreboard.draw(game))], margin)
+  blocks = [scoreboard.draw(game), over_chart.draw(game)]
+  cards = svg.stacked(blocks.map(block => card(block)), margin)
   page = Block {
     height: cards.height + 2 * margin,
     shapes: [svg.moved(margin, margin, cards.shapes)],

@@ -32,9 +32,22 @@ pub fn line(from: Point, to: Point, color: Str) -> Html {
   "<line x1='{from.x}' y1='{from.y}' x2='{to.x}' y2='{to.y}' stroke='{color}'/>\n"
 }
 
+pub fn circle(center: Point, radius: Int, color: Str, outline: Str) -> Html {
+  "<circle cx='{center.x}' cy='{center.y}' r='{radius}' fill='{color}' stroke='{outline}' stroke-width='2'/>\n"
+}
+
+// The title is shown as a tooltip.
+pub fn group(class: Str, title: Str, shapes: [Html]) -> Html {
+  "<g class='{class}'><title>{title}</title>\n{Html.join(shapes)}</g>\n"
+}
+
 pub fn moved(x: Int, y: Int, shapes: [Html]) -> Html {
   offset = "translate({x} {y})"
   "<g transform='{offset}'>\n{Html.join(shapes)}</g>\n"
+}
+
+pub fn lowered(block: Block, drop: Int) -> Block {
+  Block { height: block.height + drop, shapes: [moved(0, drop, block.shapes)] }
 }
 
 // Puts each block below the one before it.

@@ -4,6 +4,8 @@ pub const background = "#0b1624"
 pub const card = "#142336"
 pub const ink = "#f3f6fa"
 pub const muted = "#9db0c6"
+pub const grid = "#273a52"
+pub const extras = "#dde5ee"
 pub const wicket = "#d92b45"
 
 // The teams are blue and amber, which stay distinct for color-blind players.
