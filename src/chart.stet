@@ -42,8 +42,8 @@ pub fn grid(scale: Scale, baseline: Int, right: Int) -> Html {
   Html.join(shapes)
 }
 
-// An entry in a legend.
-pub data Key { words: Text, color: Text, is_round: Bool = false }
+// An entry in a legend. One with no color is only a note.
+pub data Key { words: Text, color: Text? = none, is_round: Bool = false }
 
 pub const extras_key = Key { words: "Extras", color: theme.extras }
 pub const wicket_key = Key { words: "Wicket", color: theme.wicket, is_round: true }
@@ -56,8 +56,11 @@ pub fn titled(title: Str, legend: [Key], body: Block) -> Block {
   var x = chart_width
   for key in reverse legend {
     x -= svg.text_width(key.words, 13) + 18
-    swatch = Rect { x, y: 4, width: 12, height: 12 }
-    shapes.push(svg.rect(swatch, key.color, radius: if key.is_round { 6 } else { 2 }))
+    if key.color is some(color) {
+      swatch = Rect { x, y: 4, width: 12, height: 12 }
+      shapes.push(svg.rect(swatch, color, radius: if key.is_round { 6 } else { 2 }))
+    }
+
     shapes.push(svg.text(x + 18, 15, key.words))
     x -= 14
   }

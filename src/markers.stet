@@ -54,10 +54,11 @@ fn headroom(centers: [Point]) -> Int {
   room
 }
 
-pub fn marker(center: Point, number: Int, label: Str, outline: Str) -> Html {
+pub fn marker(center: Point, fall: Fall, side: Side) -> Html {
   font = Font { size: 11, color: theme.ink, anchor: :middle, is_bold: true }
-  disc = svg.circle(center, radius, theme.wicket, outline)
-  svg.group("wicket", label, [disc, svg.text(center.x, center.y + 4, "{number}", font)])
+  disc = svg.circle(center, radius, theme.wicket, side.color)
+  number = svg.text(center.x, center.y + 4, "{fall.score.wickets}", font)
+  svg.group("wicket", fall.label(), [disc, number])
 }
 
 // Draws the markers over a chart, which grows at the top if they need the room.
@@ -69,9 +70,7 @@ pub fn pinned(chart: Block, pins: [Pin], lift: Int) -> Block {
   }
 
   // The markers come last, so that nothing covers one.
-  for at, pin in pins {
-    shapes.push(marker(centers[at], pin.fall.score.wickets, pin.fall.label(), pin.side.color))
-  }
+  for at, pin in pins { shapes.push(marker(centers[at], pin.fall, pin.side)) }
 
   svg.lowered(Block { height: chart.height, shapes }, headroom(centers))
 }

@@ -1,6 +1,7 @@
 // Lays out the results screen, as a column of cards.
 import ./game { Game }
 import ./over_chart
+import ./partnership_chart
 import ./scoreboard
 import ./svg { Block, Rect }
 import ./theme { chart_width }
@@ -17,7 +18,7 @@ fn card(content: Block) -> Block {
 }
 
 pub fn draw(game: Game) -> Text {
-  blocks = [scoreboard.draw(game), over_chart.draw(game)]
+  blocks = [scoreboard.draw(game), over_chart.draw(game), partnership_chart.draw(game)]
   cards = svg.stacked(blocks.map(block => card(block)), margin)
   page = Block {
     height: cards.height + 2 * margin,

@@ -24,6 +24,17 @@ pub fn text(x: Int, y: Int, words: Str, font: Font = Font {}) -> Html {
   "<text x='{x}' y='{y}' font-size='{font.size}' font-weight='{weight}' fill='{font.color}' text-anchor='{font.anchor.name}'>{words}</text>\n"
 }
 
+// Sets phrases on one line, each in its own color.
+pub fn colored_text(x: Int, y: Int, phrases: [(Text, Text)]) -> Html {
+  var spans = List<Html>()
+  for at, (words, color) in phrases {
+    if at > 0 { spans.push(" · ") }
+    spans.push("<tspan fill='{color}'>{words}</tspan>")
+  }
+
+  "<text x='{x}' y='{y}' font-size='13' fill='{theme.muted}'>{spans}</text>\n"
+}
+
 pub fn rect(area: Rect, color: Str, radius: Int = 0) -> Html {
   "<rect x='{area.x}' y='{area.y}' width='{area.width}' height='{area.height}' rx='{radius}' fill='{color}'/>\n"
 }

@@ -9,9 +9,9 @@ pub const extras = "#dde5ee"
 pub const wicket = "#d92b45"
 
 // The teams are blue and amber, which stay distinct for color-blind players.
-pub table Side | color: Str {
-  first        | "#45b5f5"
-  chase        | "#ffb627"
+pub table Side | color: Str | partner_color: Str {
+  first        | "#45b5f5"  | "#8f86ff"
+  chase        | "#ffb627"  | "#f57a3d"
 }
 
 // The width inside a card, which every chart fills.
