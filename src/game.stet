@@ -35,6 +35,11 @@ pub fn Game.sides(self) -> List<(Innings, Side)> {
   sides
 }
 
+// A chase can follow an innings that was closed early.
+pub fn Game.has_target(self) -> Bool {
+  @chase is not none or @format.ending(@first.score(), none) is not none
+}
+
 pub fn Game.target(self) -> Int { @first.score().runs + 1 }
 
 pub type Outcome =
@@ -84,7 +89,7 @@ pub fn Game.headline(self, shorten: fn(Str) -> Text) -> Text {
   setters = shorten(@first.team)
   chasers = shorten(@chase?.team else "")
   match @outcome() {
-    :no_chase => if @format.ending(@first.score(), none) is none {
+    :no_chase => if not @has_target() {
       "{setters} are batting first"
     } else {
       "{setters} set a target of {@target()}"

@@ -1,4 +1,5 @@
 // Lays out the results screen, as a column of cards.
+import ./chase_chart
 import ./game { Game }
 import ./over_chart
 import ./partnership_chart
@@ -18,7 +19,12 @@ fn card(content: Block) -> Block {
 }
 
 pub fn draw(game: Game) -> Text {
-  blocks = [scoreboard.draw(game), over_chart.draw(game), partnership_chart.draw(game)]
+  blocks = [
+    scoreboard.draw(game),
+    chase_chart.draw(game),
+    over_chart.draw(game),
+    partnership_chart.draw(game),
+  ]
   cards = svg.stacked(blocks.map(block => card(block)), margin)
   page = Block {
     height: cards.height + 2 * margin,

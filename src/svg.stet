@@ -43,6 +43,15 @@ pub fn line(from: Point, to: Point, color: Str) -> Html {
   "<line x1='{from.x}' y1='{from.y}' x2='{to.x}' y2='{to.y}' stroke='{color}'/>\n"
 }
 
+pub fn dashed_line(from: Point, to: Point, color: Str) -> Html {
+  "<line x1='{from.x}' y1='{from.y}' x2='{to.x}' y2='{to.y}' stroke='{color}' stroke-dasharray='6 5'/>\n"
+}
+
+pub fn polyline(points: [Point], color: Str, width: Int) -> Html {
+  route = points.map(point => "{point.x},{point.y}").join(" ")
+  "<polyline points='{route}' fill='none' stroke='{color}' stroke-width='{width}' stroke-linejoin='round' stroke-linecap='round'/>\n"
+}
+
 pub fn circle(center: Point, radius: Int, color: Str, outline: Str) -> Html {
   "<circle cx='{center.x}' cy='{center.y}' r='{radius}' fill='{color}' stroke='{outline}' stroke-width='2'/>\n"
 }

@@ -1,0 +1,91 @@
+// The chase: both teams' scores as they rose, ball by ball.
+import markup
+import ./chart { Key, Scale, gutter }
+import ./deliveries { Score, balls_per_over, falls_of }
+import ./game { Game, Innings }
+import ./markers { Pin }
+import ./svg { Block, Font, Point }
+import ./theme { Side, chart_width }
+
+const plot_height = 320
+const baseline = plot_height + 10
+
+// This leaves room for a marker on the last ball.
+const right = chart_width - markers.radius - 1
+
+type Plot { balls: Scale, runs: Scale }
+
+fn Plot.x(self, balls: Int) -> Int { gutter + @balls.pixels(balls) }
+
+fn Plot.y(self, runs: Int) -> Int { baseline - @runs.pixels(runs) }
+
+fn Plot.point(self, score: Score) -> Point { Point { x: @x(score.balls), y: @y(score.runs) } }
+
+// A wide or a no-ball takes the line straight up.
+fn Plot.score_line(self, innings: Innings, side: Side) -> Html {
+  var score = Score {}
+  var points: List<Point> = [@point(score)]
+  for delivery in innings.deliveries {
+    score.add(delivery)
+    points.push(@point(score))
+  }
+
+  svg.group("score", "{innings.team}: {score.runs}/{score.wickets}", [
+    svg.polyline(points, side.color, 3),
+    svg.circle(@point(score), 3, side.color, side.color),
+  ])
+}
+
+fn Plot.target_line(self, target: Int) -> Html {
+  y = @y(target)
+  Html.join([
+    svg.dashed_line(Point { x: gutter, y }, Point { x: right, y }, theme.ink),
+    svg.text(gutter + 8, y + 17, "Target {target}", Font { color: theme.ink, is_bold: true }),
+  ])
+}
+
+fn Plot.over_numbers(self, y: Int) -> Html {
+  var shapes: List<Html> = [svg.text(0, y, "Overs", Font { size: 12 })]
+  for balls in 0..=@balls.top by @balls.step {
+    shapes.push(svg.text(@x(balls), y, "{balls / balls_per_over}", Font {
+      size: 12,
+      anchor: :middle,
+    }))
+  }
+
+  Html.join(shapes)
+}
+
+fn plot_for(game: Game) -> Plot {
+  highest = max(game.target(), game.chase?.score().runs else 0)
+  Plot {
+    balls: Scale {
+      top: game.format.balls(),
+      step: chart.round_step(game.format.overs, 20) * balls_per_over,
+      length: right - gutter,
+    },
+    runs: chart.scale_for(highest, 10, plot_height),
+  }
+}
+
+pub fn draw(game: Game) -> Block {
+  plot = plot_for(game)
+  var shapes: List<Html> = [
+    chart.grid(plot.runs, baseline, right),
+    plot.over_numbers(baseline + 26),
+  ]
+  if game.has_target() { shapes.push(plot.target_line(game.target())) }
+
+  // Both teams' markers are placed together, since their lines cross.
+  var pins = List<Pin>(), legend = List<Key>()
+  for (innings, side) in game.sides() {
+    shapes.push(plot.score_line(innings, side))
+    legend.push(Key { words: svg.fitted(innings.team, 13, 300), color: side.color })
+    for fall in falls_of(innings.deliveries) {
+      pins.push(Pin { point: plot.point(fall.score), fall, side })
+    }
+  }
+
+  lines = markers.pinned(Block { height: baseline + 30, shapes }, pins, 0)
+  chart.titled("The chase", legend + [chart.wicket_key], lines)
+}

@@ -1,0 +1,26 @@
+import ./deliveries { Delivery }
+import ./game { Format }
+import ./samples { drawn, extra, hit, titles, wicket }
+
+test "a wide raises the line without moving it along" {
+  plot = Plot {
+    balls: Scale { top: 6, step: 6, length: 60 },
+    runs: Scale { top: 10, step: 5, length: 100 },
+  }
+
+  innings = Innings { team: "Owls", deliveries: [hit(4), extra(:wide), hit(0)] }
+  expect plot.score_line(innings, :first).text().contains("points='44,330 54,290 54,280 64,280'")
+}
+
+test "the target is drawn once the first innings is over" {
+  first = Innings { team: "Owls", deliveries: List.filled(6, hit(1)) }
+  expect drawn(draw(Game { format: Format { overs: 1 }, first })).contains(">Target 7<")
+  expect not drawn(draw(Game { format: Format { overs: 2 }, first })).contains("Target")
+}
+
+test "twenty wickets at one spot have twenty markers" {
+  run_out = Delivery { ..wicket(), call: :wide, extras: 1 }
+  innings = Innings { team: "Owls", deliveries: List.filled(10, run_out) }
+  picture = drawn(draw(Game { format: Format {}, first: innings, chase: innings }))
+  expect titles(picture, "wicket").size == 20
+}
