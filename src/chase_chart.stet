@@ -1,14 +1,18 @@
-// The chase: both teams' scores as they rose, ball by ball.
+// The chase: both teams' scores as they rose, ball by ball, above the rate that was required.
 import markup
+import ./annotations
 import ./chart { Key, Scale, gutter }
 import ./deliveries { Score, balls_per_over, falls_of }
 import ./game { Game, Innings }
 import ./markers { Pin }
+import ./required_rate { Rate }
 import ./svg { Block, Font, Point }
 import ./theme { Side, chart_width }
 
 const plot_height = 320
 const baseline = plot_height + 10
+const rate_height = 84
+const rate_baseline = baseline + 40 + rate_height
 
 // This leaves room for a marker on the last ball.
 const right = chart_width - markers.radius - 1
@@ -68,12 +72,42 @@ fn plot_for(game: Game) -> Plot {
   }
 }
 
+// The line breaks wherever the chase is out of reach.
+fn Plot.rate_line(self, rates: [Rate?]) -> Html {
+  highest = rates.filter_map(rate => rate).max() else 0
+  whole_runs = chart.scale_for(highest.ceil_div(100), 4, rate_height)
+  hundredths = Scale { ..whole_runs, top: 100 * whole_runs.top }
+  var shapes: List<Html> = [
+    chart.grid(whole_runs, rate_baseline, right),
+    svg.text(gutter + 8, baseline + 31, "Required runs per over", Font {
+      color: theme.ink,
+      is_bold: true,
+    }),
+  ]
+  var points = List<Point>()
+  for balls, known in rates {
+    rate = known else continue
+    points.push(Point { x: @x(balls), y: rate_baseline - hundredths.pixels(rate) })
+    if balls + 1 == rates.size or rates[balls + 1] is none {
+      shapes.push(svg.polyline(points, Side.chase.color, 2))
+      points.clear()
+    }
+  }
+
+  Html.join(shapes)
+}
+
 pub fn draw(game: Game) -> Block {
   plot = plot_for(game)
+  story = annotations.story_of(game)
+  has_rates = story.rates.any(rate => rate is not none)
+  bottom = if has_rates { rate_baseline } else { baseline }
   var shapes: List<Html> = [
+    annotations.bands(story.swings, baseline - plot_height, bottom + 30, balls => plot.x(balls)),
     chart.grid(plot.runs, baseline, right),
-    plot.over_numbers(baseline + 26),
+    plot.over_numbers(bottom + 23),
   ]
+  if has_rates { shapes.push(plot.rate_line(story.rates)) }
   if game.has_target() { shapes.push(plot.target_line(game.target())) }
 
   // Both teams' markers are placed together, since their lines cross.
@@ -86,6 +120,11 @@ pub fn draw(game: Game) -> Block {
     }
   }
 
-  lines = markers.pinned(Block { height: baseline + 30, shapes }, pins, 0)
-  chart.titled("The chase", legend + [chart.wicket_key], lines)
+  height = bottom + if story.swings.is_empty() { 30 } else { 54 }
+  var parts: List<Block> = [markers.pinned(Block { height, shapes }, pins, 0)]
+  if game.chase is some(chase) {
+    parts.push(annotations.captions(story.swings, game.first.team, chase.team))
+  }
+
+  chart.titled("The chase", legend + [chart.wicket_key], svg.stacked(parts, 14))
 }

@@ -24,3 +24,10 @@ test "twenty wickets at one spot have twenty markers" {
   picture = drawn(draw(Game { format: Format {}, first: innings, chase: innings }))
   expect titles(picture, "wicket").size == 20
 }
+
+test "the rate's line breaks while the chase is out of reach" {
+  plot = Plot { balls: Scale { top: 6, step: 6, length: 60 }, runs: chart.scale_for(1, 1, 1) }
+  shapes = plot.rate_line([2000, 3000, none, 3000, 1000])
+  expect shapes.text().contains("points='44,398 54,370'")
+  expect shapes.text().contains("points='74,370 84,426'")
+}

@@ -39,6 +39,11 @@ pub fn rect(area: Rect, color: Str, radius: Int = 0) -> Html {
   "<rect x='{area.x}' y='{area.y}' width='{area.width}' height='{area.height}' rx='{radius}' fill='{color}'/>\n"
 }
 
+// A see-through rectangle, with an edge that shows even when it's very narrow.
+pub fn tint(area: Rect, color: Str) -> Html {
+  "<rect x='{area.x}' y='{area.y}' width='{area.width}' height='{area.height}' fill='{color}' fill-opacity='0.14' stroke='{color}' stroke-opacity='0.4'/>\n"
+}
+
 pub fn line(from: Point, to: Point, color: Str) -> Html {
   "<line x1='{from.x}' y1='{from.y}' x2='{to.x}' y2='{to.y}' stroke='{color}'/>\n"
 }

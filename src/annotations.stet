@@ -1,0 +1,126 @@
+// What the chase chart says about each turning point: a lettered band, and a caption below.
+import markup
+import ./deliveries { Score, balls_per_over }
+import ./game { Game }
+import ./required_rate { Rate, rate_text, required_rates, scores_by_ball }
+import ./svg { Block, Font, Point, Rect }
+import ./theme { Side, chart_width }
+import ./turning_points { Stretch, longest_stretch, max_turning_points, turning_points }
+
+const letters: [Str; max_turning_points] = ["A", "B", "C"]
+const badge_size = 22
+const caption_gap = 14
+const caption_width = (chart_width + caption_gap) / max_turning_points - caption_gap
+const caption_height = 104
+
+pub data Swing { stretch: Stretch, before: Rate, after: Rate, runs: Int, wickets: Int }
+
+// A rising rate favors the team that batted first.
+fn Swing.favors(self) -> Side {
+  if @after > @before { :first } else { :chase }
+}
+
+// `rates` has the required rate after each number of legal balls, and `swings` is in order of play.
+pub data Story { rates: List<Rate?> = [], swings: List<Swing> = [] }
+
+pub fn story_of(game: Game) -> Story {
+  chase = game.chase else return Story {}
+  scores = scores_by_ball(chase.deliveries)
+  rates = required_rates(scores, game.target(), game.format.balls())
+  stretches = turning_points(rates, longest_stretch(game.format))
+  swings = stretches.sorted_by(stretch => stretch.from).map(stretch => Swing {
+    stretch,
+    before: rates[stretch.from] else panic("a turning point begins with a rate"),
+    after: rates[stretch.to] else panic("a turning point ends with a rate"),
+    runs: scores[stretch.to].runs - scores[stretch.from].runs,
+    wickets: scores[stretch.to].wickets - scores[stretch.from].wickets,
+  })
+
+  Story { rates, swings }
+}
+
+// Names a ball as commentary does, so that the first is 0.1 and the sixth is 0.6.
+fn ball_name(number: Int) -> Text {
+  "{(number - 1) / balls_per_over}.{(number - 1) % balls_per_over + 1}"
+}
+
+fn Swing.when(self) -> Text {
+  (first, last) = (ball_name(@stretch.from + 1), ball_name(@stretch.to))
+  if first == last { "Ball {last}" } else { "Overs {first} to {last}" }
+}
+
+fn Swing.rate_change(self) -> Text {
+  verb = if @after > @before { "rose" } else { "fell" }
+  "Required rate {verb} from {rate_text(@before)} to {rate_text(@after)}"
+}
+
+fn Swing.play(self) -> Text {
+  balls = (@stretch.to - @stretch.from).with_noun("ball")
+  wickets = if @wickets == 0 { "" } else { " and {@wickets.with_noun("wicket")}" }
+  "{@runs.with_noun("run")}{wickets} from {balls}"
+}
+
+fn badge(center: Point, letter: Str, side: Side) -> Html {
+  half = badge_size / 2
+  area = Rect { x: center.x - half, y: center.y - half, width: badge_size, height: badge_size }
+  font = Font { size: 14, color: theme.background, anchor: :middle, is_bold: true }
+  Html.join([svg.rect(area, side.color, radius: 5), svg.text(center.x, center.y + 5, letter, font)])
+}
+
+// Shades each swing from `top` to `bottom`, with its letter below. `x_of` places a count of balls.
+pub fn bands(swings: [Swing], top: Int, bottom: Int, x_of: fn(Int) -> Int) -> Html {
+  var shapes = List<Html>(), leftmost = 0
+  for at, swing in swings {
+    (left, right) = (x_of(swing.stretch.from), x_of(swing.stretch.to))
+    area = Rect { x: left, y: top, width: right - left, height: bottom - top }
+
+    // Letters move aside when their bands are too narrow to keep them apart.
+    rightmost = chart_width + badge_size / 2 - (swings.size - at) * (badge_size + 2)
+    x = min(max((left + right) / 2, leftmost), rightmost)
+    leftmost = x + badge_size + 2
+    shapes.push(svg.group("turning-point", swing.when(), [
+      svg.tint(area, swing.favors().color),
+      badge(Point { x, y: bottom + badge_size / 2 + 2 }, letters[at], swing.favors()),
+    ]))
+  }
+
+  Html.join(shapes)
+}
+
+fn caption(swing: Swing, letter: Str, team: Str) -> List<Html> {
+  side = swing.favors()
+  sign = if swing.after > swing.before { "+" } else { "−" }
+  change = "{sign}{rate_text((swing.after - swing.before).abs())}"
+  area = Rect { x: 0, y: 0, width: caption_width, height: caption_height }
+  [
+    svg.rect(area, theme.background, radius: 10),
+    badge(Point { x: 25, y: 24 }, letter, side),
+    svg.text(46, 29, swing.when(), Font { size: 15, color: theme.ink, is_bold: true }),
+    svg.text(caption_width - 14, 32, change, Font {
+      size: 22,
+      color: side.color,
+      anchor: :end,
+      is_bold: true,
+    }),
+    svg.text(14, 55, swing.rate_change(), Font { size: 14, color: theme.ink }),
+    svg.text(14, 73, swing.play()),
+    svg.text(14, 91, "Swing to {svg.fitted(team, 13, caption_width - 90)}", Font {
+      color: side.color,
+    }),
+  ]
+}
+
+pub fn captions(swings: [Swing], first_team: Str, chasing_team: Str) -> Block {
+  if swings.is_empty() {
+    note = svg.text(chart_width / 2, 12, "No turning points", Font { size: 14, anchor: :middle })
+    return Block { height: 16, shapes: [note] }
+  }
+
+  var shapes = List<Html>()
+  for at, swing in swings {
+    team = if swing.favors() is :first { first_team } else { chasing_team }
+    shapes.push(svg.moved(at * (caption_width + caption_gap), 0, caption(swing, letters[at], team)))
+  }
+
+  Block { height: caption_height, shapes }
+}
