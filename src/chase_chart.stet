@@ -121,10 +121,10 @@ pub fn draw(game: Game) -> Block {
   }
 
   height = bottom + if story.swings.is_empty() { 30 } else { 54 }
-  var parts: List<Block> = [markers.pinned(Block { height, shapes }, pins, 0)]
+  var parts: List<Block> = [markers.pinned(Block { height, shapes }, pins, 0, :team)]
   if game.chase is some(chase) {
     parts.push(annotations.captions(story.swings, game.first.team, chase.team))
   }
 
-  chart.titled("The chase", legend + [chart.wicket_key], svg.stacked(parts, 14))
+  chart.titled("The chase", [Key { words: "Circles are wickets" }] + legend, svg.stacked(parts, 14))
 }

@@ -54,15 +54,23 @@ fn headroom(centers: [Point]) -> Int {
   room
 }
 
-pub fn marker(center: Point, fall: Fall, side: Side) -> Html {
-  font = Font { size: 11, color: theme.ink, anchor: :middle, is_bold: true }
-  disc = svg.circle(center, radius, theme.wicket, side.color)
+// Red stands out best, but where both teams share a plot, a marker has to show whose it is.
+pub type Fill = red | team
+
+pub fn marker(center: Point, fall: Fall, side: Side, fill: Fill) -> Html {
+  (color, outline, ink) = match fill {
+    :red => (theme.wicket, side.color, theme.ink)
+    :team => (side.color, theme.background, theme.background)
+  }
+
+  font = Font { size: 11, color: ink, anchor: :middle, is_bold: true }
+  disc = svg.circle(center, radius, color, outline)
   number = svg.text(center.x, center.y + 4, "{fall.score.wickets}", font)
   svg.group("wicket", fall.label(), [disc, number])
 }
 
 // Draws the markers over a chart, which grows at the top if they need the room.
-pub fn pinned(chart: Block, pins: [Pin], lift: Int) -> Block {
+pub fn pinned(chart: Block, pins: [Pin], lift: Int, fill: Fill = :red) -> Block {
   centers = place(pins, lift)
   var shapes = copy chart.shapes
   for at, pin in pins {
@@ -70,7 +78,7 @@ pub fn pinned(chart: Block, pins: [Pin], lift: Int) -> Block {
   }
 
   // The markers come last, so that nothing covers one.
-  for at, pin in pins { shapes.push(marker(centers[at], pin.fall, pin.side)) }
+  for at, pin in pins { shapes.push(marker(centers[at], pin.fall, pin.side, fill)) }
 
   svg.lowered(Block { height: chart.height, shapes }, headroom(centers))
 }

@@ -23,3 +23,9 @@ test "a column that passes the top of the chart gets room" {
 test "any crowd of markers is placed" (points: List<(u8, u8)>) {
   expect place(points.map(((x, y)) => pin_at(x / 4, y / 4)), 0).size == points.size
 }
+
+test "a marker on a shared plot has its team's color" {
+  side = each(Side.all)
+  shapes = marker(Point { x: 0, y: 0 }, pin_at(0, 0).fall, side, :team)
+  expect shapes.text().contains("r='9' fill='{side.color}'")
+}

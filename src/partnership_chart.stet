@@ -62,7 +62,9 @@ fn rows(innings: Innings, side: Side, scale: Scale) -> Block {
   for pair in partnerships_of(innings.deliveries) {
     var shapes: List<Html> = [bar(pair, side, scale)]
     if pair.dismissed is not none {
-      shapes.push(markers.marker(Point { x: markers.radius + 1, y: 26 }, falls[wickets], side))
+      shapes.push(
+        markers.marker(Point { x: markers.radius + 1, y: 26 }, falls[wickets], side, :red)
+      )
       wickets += 1
     }
 
