@@ -4,7 +4,7 @@ import io
 import system
 import ./ball_log
 import ./game { Format, Overs, Wickets }
-import ./screen
+import ./screen { Chart }
 
 // Draws a cricket match's results screen, as SVG, from a CSV log of its deliveries. The log's
 // columns are team, striker, non_striker, runs, extras, call and dismissed.
@@ -13,9 +13,10 @@ data Options {
   out: cli.File?,         // save the picture here, and don't print it
   overs: Overs = 20,      // the most overs in an innings
   wickets: Wickets = 10,  // how many wickets end an innings
+  charts: List<Chart>,    // draw only this chart, and any others that are named
 }
 
-Options is cli.Cli { log as "LOG", out as "-o --out" }
+Options is cli.Cli { log as "LOG", out as "-o --out", charts as "--chart" }
 
 type Failure = bad_log(Text) | read_failed(Text) | write_failed(Text)
 
@@ -35,7 +36,7 @@ fn run(options: Options) {
     fail Failure.bad_log("line {e.line}: {e.problem.message()}")
   }
 
-  picture = screen.draw(played)
+  picture = screen.draw(played, if options.charts.is_empty() { Chart.all } else { options.charts })
   io.save_or_print(options.out?.path(), add => add(picture)) catch e {
     fail Failure.write_failed("the picture wasn't written: {e}")
   }

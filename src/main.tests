@@ -36,6 +36,18 @@ test "the screen has the result and both scores" with scenarios {
   })
 }
 
+test "--chart chooses the cards and their order" with scenarios {
+  with_tool(() => {
+    titles = ["The chase", "Runs per over", "Partnerships"]
+    expect titles.all(title => run_command("log").stdout.contains(title))
+
+    picture = run_command("log --chart partnerships --chart overs").stdout
+    expect titles.filter(title => picture.contains(title)) == ["Runs per over", "Partnerships"]
+    expect picture.cut_text("Runs per over").0.contains("Partnerships")
+    expect run_command("log --chart pie").exit_code == 2
+  })
+}
+
 test "files and streams give the same picture" with scenarios {
   with_tool(() => {
     printed = run_command("", input: log)
@@ -65,5 +77,5 @@ test "a damaged log is drawn or refused, and never panics" (position: u16, new_b
   index = Int(position) % input.size
   if new_byte is some(byte) { input[index] = byte } else { input.truncate(index) }
   played = ball_log.read_game(input.utf8_lossy(), Format { overs: 1 }) catch _ { return }
-  expect screen.draw(played).ends_with("</svg>\n")
+  expect screen.draw(played, Chart.all).ends_with("</svg>\n")
 }

@@ -18,14 +18,19 @@ fn card(content: Block) -> Block {
   }
 }
 
-pub fn draw(game: Game) -> Text {
-  blocks = [
-    scoreboard.draw(game),
-    chase_chart.draw(game),
-    over_chart.draw(game),
-    partnership_chart.draw(game),
-  ]
-  cards = svg.stacked(blocks.map(block => card(block)), margin)
+pub type Chart = score | chase | overs | partnerships
+
+fn Chart.draw(self, game: Game) -> Block {
+  match self {
+    :score => scoreboard.draw(game)
+    :chase => chase_chart.draw(game)
+    :overs => over_chart.draw(game)
+    :partnerships => partnership_chart.draw(game)
+  }
+}
+
+pub fn draw(game: Game, charts: [Chart]) -> Text {
+  cards = svg.stacked(charts.map(chart => card(chart.draw(game))), margin)
   page = Block {
     height: cards.height + 2 * margin,
     shapes: [svg.moved(margin, margin, cards.shapes)],
