@@ -79,7 +79,7 @@ fn Plot.rate_line(self, rates: [Rate?]) -> Html {
   hundredths = Scale { ..whole_runs, top: 100 * whole_runs.top }
   var shapes: List<Html> = [
     chart.grid(whole_runs, rate_baseline, right),
-    svg.text(gutter + 8, baseline + 31, "Required runs per over", Font {
+    svg.text(gutter + 8, baseline + 31, "Required runs per over (up to 36)", Font {
       color: theme.ink,
       is_bold: true,
     }),
