@@ -1,0 +1,16 @@
+#!/bin/sh
+# Draws the longest match that's allowed, with the highest scores, and a great many wides.
+set -eu
+
+header=team,striker,non_striker,runs,extras,call,dismissed
+rows() { yes "$2" | head -n "$1"; }
+
+{ echo $header; rows 6000 Owls,A,B,3,0,,; rows 3000 Foxes,C,D,2,0,,; rows 3000 Foxes,C,D,4,0,,; } > close.csv
+"$PROGRAM" close.csv --overs 1000 -o close.svg
+grep -q 'Match tied' close.svg
+test "$(grep -c "class='over'" close.svg)" = 2000
+test "$(grep -c "class='turning-point'" close.svg)" = 3
+
+{ echo $header; rows 6000 Owls,A,B,999,999,penalty,; rows 200000 Foxes,C,D,0,1,wide,; } > wides.csv
+"$PROGRAM" wides.csv --overs 1000 -o wides.svg
+grep -q 'Foxes need 11,788,001 runs from 6,000 balls' wides.svg
