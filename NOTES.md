@@ -10,6 +10,9 @@
   balls, as the rate runs off to 100 or more. So a stretch has to begin and end with the chase
   alive: runs still needed, and no more than six for each ball left. A chase that never comes that
   close has no turning points.
+- **Should late swings count for less?** The rate moves most when few balls are left, so in a close
+  finish all three turning points can be in the last overs, ahead of an earlier collapse. The spec
+  asks for the biggest swings, so they aren't weighted.
 
 ## Rules that must always hold
 
@@ -20,3 +23,28 @@
 5. No bigger swing is passed over for a smaller one, unless it overlaps one that's already chosen.
 6. Every dismissal has its own marker, and nothing hides it.
 7. The screen never names the wrong winner.
+
+## Other rules
+
+- A log has one or two innings. The target is always one more than the first total, so there are no
+  revised targets for rain.
+- An unfinished match is drawn as it stands. A first innings may stop early and still be chased.
+- A delivery is refused once its innings is out of overs or wickets, or has reached its target.
+- A row is refused if it has extras without a call, a call without extras, runs off the bat from a
+  wide, a bye or a leg-bye, or the same name for both batters.
+- The log's columns can be in any order, and others are ignored. Case matters only in names, and
+  spaces around a cell are dropped.
+- A delivery has one call and at most one dismissal. A no-ball with byes is a `no-ball`, and penalty
+  runs are written on a delivery.
+- A wide or a no-ball belongs with the next legal ball, so one after a sixth ball begins a new over.
+- A partnership ends at a dismissal, or when the pair changes without one. It's then shown as
+  unbroken. A dismissed batter's name may appear again.
+- A partnership's balls are its legal balls.
+- A wicket on the winning delivery is drawn, but doesn't narrow the margin.
+- Swings are compared by the rates as they're shown, to two decimal places. Of equal swings, the one
+  that ends first is picked, and then the shortest.
+- The winning ball is in no turning point, since no rate is required after it.
+- Turning points are lettered in order of play.
+- A marker that would touch another rises on a stem, and the chart grows if it needs the room.
+- Long names are cut short with an ellipsis, and a bar that's too narrow for its number has none.
+- `--out` can't be the log, and a refused log leaves an existing picture alone.

@@ -79,3 +79,11 @@ test "a damaged log is drawn or refused, and never panics" (position: u16, new_b
   played = ball_log.read_game(input.utf8_lossy(), Format { overs: 1 }) catch _ { return }
   expect screen.draw(played, Chart.all).ends_with("</svg>\n")
 }
+
+const example: [u8] = embed "../examples/t20.csv"
+
+test "the README's example is a whole match" with scenarios {
+  with_tool(() => {
+    expect run_command("", input: example).stdout.contains(">Valley Strikers won by 3 wickets<")
+  })
+}
