@@ -59,13 +59,9 @@ fn biggest_swing(rates: [Rate?], longest: Int, chosen: [Stretch]) -> Stretch? {
   var best = Stretch { from: 0, to: 0 }, biggest = 0
   for to in 0..rates.size {
     invariant biggest == swing(rates, longest, best.from, best.to)
-    invariant biggest == 0 or is_clear_of(chosen, best.from, best.to)
-    invariant every end in 0..to { none_beats_at(rates, longest, chosen, biggest, end) }
 
     after = rates[to] else continue
     for from in reverse max(to - longest, 0)..to {
-      invariant biggest == swing(rates, longest, best.from, best.to)
-      invariant biggest == 0 or is_clear_of(chosen, best.from, best.to)
       invariant every end in 0..to { none_beats_at(rates, longest, chosen, biggest, end) }
       invariant every start in from..to {
         if is_clear_of(chosen, start, to) { swing(rates, longest, start, to) <= biggest }
