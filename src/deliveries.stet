@@ -24,7 +24,7 @@ pub data Delivery {
   dismissed: Text? = none,
 }
 
-// These three restate the spec for claims, and share nothing with the code that they check.
+// These restate the spec for claims, and share nothing with the code that they check.
 pub spec fn total_runs(deliveries: [Delivery]) -> Int {
   deliveries.sum(delivery => delivery.runs + delivery.extras)
 }
@@ -35,6 +35,16 @@ pub spec fn legal_balls(deliveries: [Delivery]) -> Int {
 
 pub spec fn dismissals(deliveries: [Delivery]) -> Int {
   deliveries.count(delivery => delivery.dismissed is not none)
+}
+
+// The over that the next delivery will be in, counting from 0.
+pub spec fn over_after(deliveries: [Delivery]) -> Int { legal_balls(deliveries) / 6 }
+
+pub spec fn is_score_of(score: Score, deliveries: [Delivery]) -> Bool {
+  score.runs == total_runs(deliveries)
+    and score.extras == deliveries.sum(delivery => delivery.extras)
+    and score.wickets == dismissals(deliveries)
+    and score.balls == legal_balls(deliveries)
 }
 
 pub data Score { runs: Int = 0, extras: Int = 0, wickets: Int = 0, balls: Int = 0 }
@@ -48,9 +58,7 @@ pub fn Score.add(edit self, delivery: Delivery) {
 }
 
 pub fn score_of(deliveries: [Delivery]) -> Score {
-  claim result.runs == total_runs(deliveries)
-  claim result.balls == legal_balls(deliveries)
-  claim result.wickets == dismissals(deliveries)
+  claim is_score_of(result, deliveries)
 
   var score = Score {}
   for delivery in deliveries { score.add(delivery) }
@@ -67,8 +75,22 @@ pub fn overs_text(balls: Int) -> Text {
 // A fall of wicket. `over` counts from 0, and `score` includes the delivery that took it.
 pub data Fall { batter: Text, over: Int, score: Score }
 
+// The delivery at `at` is the one that took this wicket.
+spec fn fell_at(fall: Fall, deliveries: [Delivery], at: Int) -> Bool {
+  deliveries[at].dismissed == fall.batter
+    and fall.over == over_after(deliveries[..at])
+    and is_score_of(fall.score, deliveries[..at + 1])
+}
+
 pub fn falls_of(deliveries: [Delivery]) -> List<Fall> {
   claim result.size == dismissals(deliveries)
+
+  // Each dismissal has its own fall, in order of play, with its batter, its over and its score.
+  claim every at, delivery in deliveries {
+    if delivery.dismissed is not none {
+      result.get(dismissals(deliveries[..at])) is some(fall) and fell_at(fall, deliveries, at)
+    }
+  }
 
   var falls = List<Fall>(), score = Score {}
   for delivery in deliveries {
