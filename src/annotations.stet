@@ -1,8 +1,8 @@
 // What the chase chart says about each turning point: a lettered band, and a caption below.
 import markup
-import ./deliveries { Score, balls_per_over }
+import ./deliveries { Delivery, Score, balls_per_over, legal_balls, total_runs }
 import ./game { Game }
-import ./required_rate { Rate, rate_text, required_rates, scores_by_ball }
+import ./required_rate { Rate, is_rate_for, rate_text, required_rates, scores_by_ball, up_to_ball }
 import ./svg { Block, Font, Point, Rect }
 import ./theme { Side, chart_width }
 import ./turning_points { Stretch, longest_stretch, max_turning_points, turning_points }
@@ -23,7 +23,20 @@ fn Swing.favors(self) -> Side {
 // `rates` has the required rate after each number of legal balls, and `swings` is in order of play.
 pub data Story { rates: List<Rate?> = [], swings: List<Swing> = [] }
 
+spec fn are_rates_of(rates: [Rate?], game: Game, chase: [Delivery]) -> Bool {
+  target = total_runs(game.first.deliveries) + 1
+  rates.size == legal_balls(chase) + 1 and every ball, rate in rates {
+    is_rate_for(rate, target - total_runs(up_to_ball(ball, chase)), 6 * game.format.overs - ball)
+  }
+}
+
 pub fn story_of(game: Game) -> Story {
+  // The rates are the ones that the log gives, at the start and after each legal ball.
+  claim match game.chase {
+    some(chase) => are_rates_of(result.rates, game, chase.deliveries)
+    none => result.rates.is_empty() and result.swings.is_empty()
+  }
+
   chase = game.chase else return Story {}
   scores = scores_by_ball(chase.deliveries)
   rates = required_rates(scores, game.target(), game.format.balls())

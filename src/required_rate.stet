@@ -1,17 +1,22 @@
 // The rate that a chase needs, after each of its legal balls.
-import ./deliveries { Delivery, Score, balls_per_over, legal_balls }
+import ./deliveries { Delivery, Score, balls_per_over, is_score_of, legal_balls }
 
 // Runs per over, in hundredths. A six from every ball is 36 an over.
 pub type Rate = Int where 0 <= it <= 3600
 
+// There's a rate only while the chase is in reach, and it's exact to the nearest hundredth.
+pub spec fn is_rate_for(rate: Rate?, runs_needed: Int, balls_left: Int) -> Bool {
+  is_in_reach = 0 < runs_needed <= 6 * balls_left
+  match rate {
+    some(hundredths) =>
+      is_in_reach and 2 * (hundredths * balls_left - 600 * runs_needed).abs() <= balls_left
+    none => not is_in_reach
+  }
+}
+
 // Returns none once the chase is won, or needs more than a six from each ball that's left.
 pub fn required_rate(runs_needed: Int, balls_left: Int) -> Rate? {
-  claim (result is not none) == (0 < runs_needed <= 6 * balls_left)
-
-  // It's the exact rate, to the nearest hundredth.
-  claim if result is some(rate) {
-    2 * (rate * balls_left - 600 * runs_needed).abs() <= balls_left
-  }
+  claim is_rate_for(result, runs_needed, balls_left)
 
   if runs_needed <= 0 or runs_needed > 6 * balls_left { return none }
   some((2 * 100 * balls_per_over * runs_needed + balls_left) / (2 * balls_left))
@@ -19,15 +24,26 @@ pub fn required_rate(runs_needed: Int, balls_left: Int) -> Rate? {
 
 pub fn rate_text(rate: Rate) -> Text { "{rate / 100}.{(rate % 100).zero_pad(2)}" }
 
+// The deliveries up to and including this legal ball, without any wides or no-balls that follow it.
+pub spec fn up_to_ball(ball: Int, deliveries: [Delivery]) -> [Delivery] {
+  if deliveries.is_empty() { return [] }
+  earlier = deliveries[..deliveries.size - 1]
+  if legal_balls(earlier) >= ball { up_to_ball(ball, earlier) } else { deliveries }
+}
+
 // Returns the score at the start and just after each legal ball, so a wide or a no-ball goes with
 // the ball that's bowled in its place.
 pub fn scores_by_ball(deliveries: [Delivery]) -> List<Score> {
   claim result.size == legal_balls(deliveries) + 1
   claim every balls, score in result { score.balls == balls }
+  claim every balls, score in result { is_score_of(score, up_to_ball(balls, deliveries)) }
 
   var score = Score {}
   var scores: List<Score> = [score]
-  for delivery in deliveries {
+  for at, delivery in deliveries {
+    invariant is_score_of(score, deliveries[..at])
+    invariant every balls, then in scores { is_score_of(then, up_to_ball(balls, deliveries[..at])) }
+
     score.add(delivery)
     if delivery.call.is_legal { scores.push(score) }
   }
