@@ -1,11 +1,13 @@
 // What the chase chart says about each turning point: a lettered band, and a caption below.
 import markup
-import ./deliveries { Delivery, Score, balls_per_over, legal_balls, total_runs }
+import ./deliveries { Delivery, Score, balls_per_over, dismissals, legal_balls, total_runs }
 import ./game { Game }
 import ./required_rate { Rate, is_rate_for, rate_text, required_rates, scores_by_ball, up_to_ball }
 import ./svg { Block, Font, Point, Rect }
 import ./theme { Side, chart_width }
-import ./turning_points { Stretch, longest_stretch, max_turning_points, turning_points }
+import ./turning_points {
+  Stretch, is_fairly_left, longest_stretch, max_turning_points, turning_points,
+}
 
 const letters: [Str; max_turning_points] = ["A", "B", "C"]
 const badge_size = 22
@@ -30,6 +32,17 @@ spec fn are_rates_of(rates: [Rate?], game: Game, chase: [Delivery]) -> Bool {
   }
 }
 
+spec fn is_true_of(swing: Swing, rates: [Rate?], chase: [Delivery]) -> Bool {
+  before = up_to_ball(swing.stretch.from, chase)
+  after = up_to_ball(swing.stretch.to, chase)
+  0 <= swing.stretch.from < swing.stretch.to < rates.size
+    and rates[swing.stretch.from] == swing.before
+    and rates[swing.stretch.to] == swing.after
+    and swing.before != swing.after
+    and swing.runs == total_runs(after) - total_runs(before)
+    and swing.wickets == dismissals(after) - dismissals(before)
+}
+
 pub fn story_of(game: Game) -> Story {
   // The rates are the ones that the log gives, at the start and after each legal ball.
   claim match game.chase {
@@ -37,11 +50,52 @@ pub fn story_of(game: Game) -> Story {
     none => result.rates.is_empty() and result.swings.is_empty()
   }
 
+  // The swings that are told are the ones that were picked from those rates.
+  spec longest = longest_stretch(game.format)
+  claim if game.chase is not none {
+    is_permutation(result.swings.map(swing => swing.stretch), turning_points(result.rates, longest))
+  }
+
+  // Each has the rates at its two ends, and the runs and wickets between them.
+  claim if game.chase is some(chase) {
+    every swing in result.swings { is_true_of(swing, result.rates, chase.deliveries) }
+  }
+
+  // Each ends before the next begins, so they're in order of play and share no ball.
+  claim every i in 0..result.swings.size {
+    every j in 0..i { result.swings[j].stretch.to <= result.swings[i].stretch.from }
+  }
+
+  // No bigger swing goes untold for the sake of a smaller one.
+  claim every from: Int {
+    every to: Int {
+      is_fairly_left(result.rates, longest, result.swings.map(swing => swing.stretch), from, to)
+    }
+  }
+
   chase = game.chase else return Story {}
   scores = scores_by_ball(chase.deliveries)
   rates = required_rates(scores, game.target(), game.format.balls())
   stretches = turning_points(rates, longest_stretch(game.format))
-  swings = stretches.sorted_by(stretch => stretch.from).map(stretch => Swing {
+  prove every i in 0..stretches.size {
+    every j in 0..i {
+      stretches[j].to <= stretches[i].from or stretches[i].to <= stretches[j].from
+    }
+  }
+
+  in_order = stretches.sorted_by(stretch => stretch.from)
+  prove every stretch in in_order { stretch.from < stretch.to }
+  prove every i in 0..in_order.size {
+    every j in 0..i {
+      in_order[j].to <= in_order[i].from or in_order[i].to <= in_order[j].from
+    }
+  }
+
+  prove every i in 0..in_order.size {
+    every j in 0..i { in_order[j].to <= in_order[i].from }
+  }
+
+  swings = in_order.map(stretch => Swing {
     stretch,
     before: rates[stretch.from] else panic("a turning point begins with a rate"),
     after: rates[stretch.to] else panic("a turning point ends with a rate"),
@@ -49,6 +103,7 @@ pub fn story_of(game: Game) -> Story {
     wickets: scores[stretch.to].wickets - scores[stretch.from].wickets,
   })
 
+  prove swings.map(swing => swing.stretch) == in_order
   Story { rates, swings }
 }
 

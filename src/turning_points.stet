@@ -10,10 +10,14 @@ pub data Stretch { from: Int, to: Int }
 
 // A stretch lasts up to a tenth of the innings, rounded up to whole overs. With no limit, the
 // biggest swing would often be the whole chase.
-pub fn longest_stretch(format: Format) -> Int { format.overs.ceil_div(10) * balls_per_over }
+pub fn longest_stretch(format: Format) -> Int {
+  claim result == 6 * ((format.overs + 9) / 10)
+
+  format.overs.ceil_div(10) * balls_per_over
+}
 
 // How far the rate moved, or 0 if these balls can't be a turning point.
-spec fn swing(rates: [Rate?], longest: Int, from: Int, to: Int) -> Int {
+pub spec fn swing(rates: [Rate?], longest: Int, from: Int, to: Int) -> Int {
   if 0 <= from < to < rates.size
       and to - from <= longest
       and rates[from] is some(before)
@@ -79,6 +83,24 @@ fn biggest_swing(rates: [Rate?], longest: Int, chosen: [Stretch]) -> Stretch? {
   if biggest > 0 { best } else { none }
 }
 
+// A stretch that isn't picked has an excuse: it shares a ball with a pick that's at least as big,
+// or there are three picks that are.
+pub spec fn is_fairly_left(
+  rates: [Rate?],
+  longest: Int,
+  picks: [Stretch],
+  from: Int,
+  to: Int,
+) -> Bool {
+  size = swing(rates, longest, from, to)
+  size == 0
+    or (any pick in picks {
+      pick.from < to and from < pick.to and swing(rates, longest, pick.from, pick.to) >= size
+    })
+    or (picks.size == 3
+      and every pick in picks { swing(rates, longest, pick.from, pick.to) >= size })
+}
+
 // `rates` has the required rate after each number of legal balls. The biggest swing comes first.
 pub fn turning_points(rates: [Rate?], longest: Int) -> List<Stretch> {
   claim result.size <= 3
@@ -92,6 +114,8 @@ pub fn turning_points(rates: [Rate?], longest: Int) -> List<Stretch> {
     }
   }
 
+  claim every i in 0..result.size { is_clear_of(result[..i], result[i].from, result[i].to) }
+
   // Each is the biggest swing that the ones before it leave, and the list is short only if they
   // leave none.
   claim every at, pick in result {
@@ -100,6 +124,11 @@ pub fn turning_points(rates: [Rate?], longest: Int) -> List<Stretch> {
   }
 
   claim result.size == 3 or none_beats(rates, longest, result, 0)
+
+  // So no bigger swing is passed over for a smaller one.
+  claim every from: Int {
+    every to: Int { is_fairly_left(rates, longest, result, from, to) }
+  }
 
   var chosen = List<Stretch>()
   while chosen.size < max_turning_points {
