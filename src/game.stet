@@ -56,7 +56,7 @@ spec fn is_right(outcome: Outcome, format: Format, first: [Delivery], chase: [De
   match outcome {
     :no_chase => false
     :chasing(needed, left) => can_bat_on and lead >= 0 and needed == lead + 1 and left == balls
-    :chased(_) => lead < 0
+    :chased(wickets) => lead < 0 and wickets == format.wickets - dismissals(chase[..chase.size - 1])
     :defended(runs) => not can_bat_on and lead > 0 and runs == lead
     :tied => not can_bat_on and lead == 0
   }
@@ -86,6 +86,17 @@ fn wickets_before_last_ball(innings: Innings) -> Int {
 
 // `shorten` fits a team's name to the room that there is for it.
 pub fn Game.headline(self, shorten: fn(Str) -> Text) -> Text {
+  // A win is announced under the name of the team that made more runs.
+  claim if @chase is some(chase) and @outcome() is :chased(_) | :defended(_) {
+    winner = if total_runs(chase.deliveries) > total_runs(@first.deliveries) {
+      chase.team
+    } else {
+      @first.team
+    }
+
+    result.starts_with("{shorten(winner)} won by ")
+  }
+
   setters = shorten(@first.team)
   chasers = shorten(@chase?.team else "")
   match @outcome() {
