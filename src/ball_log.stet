@@ -1,7 +1,9 @@
 // Reads a match from CSV that has a row for each delivery.
 import csv
 import unicode
-import ./deliveries { Call, Delivery, Runs, Score }
+import ./deliveries {
+  Call, Delivery, Runs, Score, dismissals, is_score_of, legal_balls, total_runs,
+}
 import ./game { Ending, Format, Game, Innings }
 
 const columns: List<Text> = [
@@ -88,10 +90,50 @@ fn read_delivery(row: csv.Reader) -> Delivery {
   delivery
 }
 
-// The match so far. `score` and `target` are those of the latest innings.
-type Scorebook { innings: List<Innings> = [], score: Score = Score {}, target: Int? = none }
+// Another delivery can follow these. `earlier` has the first innings if this is the chase.
+spec fn is_open(format: Format, earlier: [Innings], deliveries: [Delivery]) -> Bool {
+  legal_balls(deliveries) < 6 * format.overs
+    and dismissals(deliveries) < format.wickets
+    and every first in earlier { total_runs(deliveries) <= total_runs(first.deliveries) }
+}
 
-fn Scorebook.record(edit self, format: Format, team: Str, take delivery: Delivery) {
+// The innings has begun, and was still open when its last delivery was bowled.
+spec fn stops_in_time(format: Format, earlier: [Innings], innings: Innings) -> Bool {
+  not innings.deliveries.is_empty()
+    and is_open(format, earlier, innings.deliveries[..innings.deliveries.size - 1])
+}
+
+// The match so far. `score` and `target` are those of the latest innings.
+type Scorebook {
+  format: Format,
+  innings: List<Innings> = [],
+  score: Score = Score {},
+  target: Int? = none,
+}
+  claim @innings.size <= 2
+  claim if @innings.last() is some(latest) { is_score_of(@score, latest.deliveries) }
+  claim match @target {
+    some(runs) => @innings.size == 2 and runs == total_runs(@innings[0].deliveries) + 1
+    none => @innings.size < 2
+  }
+  claim every at, innings in @innings { stops_in_time(@format, @innings[..at], innings) }
+
+fn Scorebook.record(edit self, team: Str, take delivery: Delivery) {
+  // A delivery is refused only if its innings has ended, or would be a third.
+  spec before = old @innings
+  claim if before.last() is some(latest) and latest.team == team {
+    succeeds == is_open(@format, before[..before.size - 1], latest.deliveries)
+  } else {
+    succeeds == (before.size < 2)
+  }
+
+  // It's added to its team's innings, and no other is lost.
+  claim if succeeds {
+    @innings[@innings.size - 1].team == team
+      and @innings.flat_map(innings => innings.deliveries)
+        == before.flat_map(innings => innings.deliveries) + [old delivery]
+  }
+
   if @innings.last()?.team != team {
     if @innings.size == 2 { fail Problem.third_innings }
     if @innings.size == 1 { @target = @score.runs + 1 }
@@ -99,7 +141,7 @@ fn Scorebook.record(edit self, format: Format, team: Str, take delivery: Deliver
     @score = Score {}
   }
 
-  if format.ending(@score, @target) is some(ending) { fail Problem.innings_ended(ending) }
+  if @format.ending(@score, @target) is some(ending) { fail Problem.innings_ended(ending) }
   @score.add(delivery)
   @innings[@innings.size - 1].deliveries.push(delivery)
 }
@@ -114,9 +156,9 @@ fn read_rows(text: Str, format: Format) -> Game {
     }
   }
 
-  var book = Scorebook {}
+  var book = Scorebook { format }
   while row.next() {
-    book.record(format, read_name(row, "team"), read_delivery(row)) catch problem {
+    book.record(read_name(row, "team"), read_delivery(row)) catch problem {
       fail BadLog { line: row.line, problem }
     }
   }
@@ -126,6 +168,13 @@ fn read_rows(text: Str, format: Format) -> Game {
 }
 
 pub fn read_game(text: Str, format: Format) -> Game {
+  // No innings goes on past its overs, its wickets or its target.
+  claim if succeeds {
+    result.format == format
+      and stops_in_time(format, [], result.first)
+      and if result.chase is some(chase) { stops_in_time(format, [result.first], chase) }
+  }
+
   read_rows(text, format) catch csv.ParseError(e) {
     fail BadLog { line: e.line, problem: :bad_csv(e.kind) }
   }

@@ -53,6 +53,22 @@ expect refusal("Owls,Ann,Ann,0,0,,") == (2, :same_batter)
 expect refusal("Owls,Ann,Bea,0,0,,Cat") == (2, :not_batting)
 expect refusal("Owls,A,B,1,0,,\nFoxes,C,D,0,0,,\nOwls,A,B,1,0,,") == (4, :third_innings)
 
+test "only a no-ball or a penalty has both runs off the bat and extras" {
+  expect refusal("Owls,Ann,Bea,1,1,{each("wide", "bye", "leg-bye")},") == (2, :runs_without_bat)
+  expect refusal("Owls,Ann,Bea,999,999,{each("no-ball", "penalty")},") is none
+}
+
+test "every call needs extras" {
+  call = each("wide", "no-ball", "bye", "leg-bye", "penalty")
+  expect refusal("Owls,Ann,Bea,0,,{call},") == (2, :call_without_extras)
+}
+
+test "case matters in names" {
+  expect refusal("Owls,Ann,ann,0,0,,") is none
+  expect refusal("Owls,Ann,Bea,0,0,,ann") == (2, :not_batting)
+  expect read_short_game("Owls,A,B,1,0,,\nowls,A,B,1,0,,").chase is not none
+}
+
 test "nothing can follow the end of an innings" {
   expect refusal("Owls,A,B,0,0,,\n".repeat(7)) == (8, :innings_ended(:out_of_overs))
   expect refusal("Owls,A,B,0,0,,A\n".repeat(3)) == (4, :innings_ended(:all_out))
