@@ -20,12 +20,23 @@ Options is cli.Cli { log as "LOG", out as "-o --out", charts as "--chart" }
 
 type Failure = bad_log(Text) | read_failed(Text) | write_failed(Text)
 
+// The log is a file if it's named, or if standard input is redirected from one.
+fn open_log(options: Options) -> io.File? {
+  if options.log is some(log) { io.open(log.path()) } else { io.open_stdin() }
+}
+
+fn is_saved_over(log: io.File, out: Path) -> Bool {
+  target = io.stat(out) catch e { fail Failure.write_failed("{e}") }
+  target is some(stat) and stat.is_same_file(log.stat())
+}
+
 fn read_log(options: Options) -> Text {
-  if options.log is some(log) and options.out is some(out) {
-    if io.is_same_file(log.path(), out.path()) { fail Failure.read_failed("--out is the log") }
+  file = open_log(options)
+  if file is some(log) and options.out is some(out) and is_saved_over(log, out.path()) {
+    fail Failure.read_failed("--out is the log")
   }
 
-  bytes = io.reader_or_stdin(options.log?.path()).read_all()
+  bytes = if file is some(log) { log.read_all() } else { io.read_stdin() }
   bytes.into_text() else fail Failure.bad_log("the log isn't UTF-8")
 }
 
@@ -38,7 +49,7 @@ fn run(options: Options) {
 
   picture = screen.draw(played, if options.charts.is_empty() { Chart.all } else { options.charts })
   io.save_or_print(options.out?.path(), add => add(picture)) catch e {
-    fail Failure.write_failed("the picture wasn't written: {e}")
+    fail Failure.write_failed("{e}")
   }
 }
 
@@ -52,7 +63,7 @@ fn main() -> u8 {
     return match failure {
       :bad_log(message) => report_error(1, message)
       :read_failed(message) => report_error(2, message)
-      :write_failed(message) => report_error(3, message)
+      :write_failed(message) => report_error(3, "the picture wasn't written: {message}")
     }
   }
 

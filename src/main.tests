@@ -72,6 +72,15 @@ test "each failure has its message and exit code, and leaves the files alone" wi
   })
 }
 
+test "a refused log leaves an existing picture alone" with scenarios {
+  with_tool(() => {
+    expect run_command("log -o match.svg").exit_code == 0
+    picture = read_file("match.svg")
+    expect run_command("log --wickets 2 -o match.svg").exit_code == 1
+    expect read_file("match.svg") == picture
+  })
+}
+
 test "a damaged log is drawn or refused, and never panics" (position: u16, new_byte: u8?) {
   var input = copy log.bytes
   index = Int(position) % input.size

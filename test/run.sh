@@ -25,6 +25,27 @@ mv out printed.svg
 expect_exit 0 "$PROGRAM" -o saved.svg < log.csv
 cmp printed.svg saved.svg
 
+# --out can't be the log, by any name, even if that's on standard input.
+cp log.csv kept.csv
+ln -s log.csv link.csv
+for name in log.csv ./log.csv link.csv; do
+  expect_exit 2 "$PROGRAM" log.csv -o $name
+  expect_text err '--out is the log'
+  expect_exit 2 "$PROGRAM" -o $name < log.csv
+  expect_text err '--out is the log'
+  cmp log.csv kept.csv
+done
+
+# Any other file is replaced.
+expect_exit 0 "$PROGRAM" -o kept.csv < log.csv
+cmp printed.svg kept.csv
+
+# An --out that can't even be looked at is a failure to write.
+ln -s loop loop
+expect_exit 3 "$PROGRAM" log.csv -o loop
+expect_exit 3 "$PROGRAM" -o loop < log.csv
+expect_text err "the picture wasn't written"
+
 echo 'Owls,Ann,Bea,0,0,,Cat' >> log.csv
 expect_exit 1 "$PROGRAM" log.csv
 expect_text err 'line 3: the dismissed batter'
