@@ -1,10 +1,13 @@
 """Random matches, and a plain model of what the spec says about them."""
 import itertools
 import math
+import random
 from collections import Counter, namedtuple
 from fractions import Fraction
 
 Ball = namedtuple("Ball", "team striker non_striker runs extras call dismissed")
+Match = namedtuple("Match", "first chase overs wickets")
+Score = namedtuple("Score", "runs extras wickets balls")
 TEAMS = ["Owls & <Co>", 'Foxes, "the"']
 
 
@@ -39,6 +42,72 @@ def play(rng, team, overs, wickets, target):
     return balls
 
 
+def random_match(seed):
+    rng = random.Random(seed)
+    overs, wickets = rng.choice([1, 2, 5, 20, 21, 50, 120]), rng.choice([1, 3, 10, 10])
+    first = play(rng, TEAMS[0], overs, wickets, math.inf)
+    chase = play(rng, TEAMS[1], overs, wickets, total(first) + 1) if seed % 10 else []
+    return Match(first, chase, overs, wickets)
+
+
+def written(first, chase, overs, wickets):
+    """Makes a match from each innings' runs, extras, calls and dismissals. Ann and Bea always bat."""
+    both = [[Ball(team, "Ann", "Bea", *row) for row in rows] for team, rows in zip(TEAMS, [first, chase])]
+    return Match(*both, overs, wickets)
+
+
+DOT, SINGLE, SIX, WIDE = (0, 0, "", ""), (1, 0, "", ""), (6, 0, "", ""), (0, 1, "wide", "")
+BOWLED, STUMPED_OFF_WIDE = (0, 0, "", "Ann"), (0, 1, "wide", "Ann")
+
+# These are what random matches seldom or never have.
+ODD_MATCHES = {
+    "a tie": written([SINGLE] * 6, [SIX] + [DOT] * 5, 1, 10),
+    "no runs": written([BOWLED], [BOWLED], 20, 1),
+    "no legal balls": written([STUMPED_OFF_WIDE] * 10, [STUMPED_OFF_WIDE] * 10, 20, 10),
+    "a last wicket on the winning ball": written([SIX], [BOWLED, SIX, STUMPED_OFF_WIDE], 2, 2),
+    "wickets at the top right": written([SIX] * 5 + [STUMPED_OFF_WIDE] * 9 + [(1, 0, "", "Bea")], [], 1, 10),
+    "a chase that comes back into reach": written([SIX] * 5, [DOT, WIDE, DOT, (6, 5, "no-ball", ""), SIX, SIX], 1, 10),
+    "the highest scores": written([(999, 999, "penalty", "Ann")] * 6, [(999, 999, "no-ball", "Bea")] * 7, 1, 10),
+    "the most overs": written([SIX] * 99 + [BOWLED], [SIX] * 40 + [BOWLED] + [DOT] * 30, 1000, 10),
+}
+
+
+def batted(match):
+    return [balls for balls in [match.first, match.chase] if balls]
+
+
+def scores(balls):
+    """Returns the score at the start, and after each delivery."""
+    found = [Score(0, 0, 0, 0)]
+    for ball in balls:
+        runs, extras, wickets, legal = found[-1]
+        found.append(Score(
+            runs + ball.runs + ball.extras, extras + ball.extras, wickets + bool(ball.dismissed), legal + is_legal(ball),
+        ))
+    return found
+
+
+def has_ended(match, balls):
+    score = scores(balls)[-1]
+    return score.balls == 6 * match.overs or score.wickets == match.wickets
+
+
+def counted(number, noun):
+    return f"{number:,} {noun}" + ("" if number == 1 else "s")
+
+
+def headline(match):
+    lead = total(match.first) - total(match.chase)
+    if not match.chase:
+        return f"{TEAMS[0]} set a target of {lead + 1}" if has_ended(match, match.first) else f"{TEAMS[0]} are batting first"
+    if lead < 0:
+        return f"{TEAMS[1]} won by {counted(match.wickets - scores(match.chase)[-2].wickets, 'wicket')}"
+    if not has_ended(match, match.chase):
+        left = 6 * match.overs - scores(match.chase)[-1].balls
+        return f"{TEAMS[1]} need {counted(lead + 1, 'run')} from {counted(left, 'ball')}"
+    return f"{TEAMS[0]} won by {counted(lead, 'run')}" if lead else "Match tied"
+
+
 def over_runs(balls):
     runs, legal = Counter(), 0
     for ball in balls:
@@ -48,8 +117,8 @@ def over_runs(balls):
 
 
 def partnerships(balls):
-    pairs = itertools.groupby(balls, lambda ball: {ball.striker, ball.non_striker})
-    return [total(spell) for _, spell in pairs]
+    spells = itertools.groupby(zip(balls, scores(balls)), lambda b: ({b[0].striker, b[0].non_striker}, b[1].wickets))
+    return [total(ball for ball, _ in spell) for _, spell in spells]
 
 
 def wicket_labels(balls):

@@ -1,12 +1,13 @@
 #!/usr/bin/env python3
 """Plays random matches, and checks what the built program draws against a plain model of the spec."""
 import math
-import random
 import re
 
 import model
-from model import TEAMS, play, total
-from reading import draw, groups, placed, tag
+from model import TEAMS, batted, counted, total
+from reading import draw, groups, placed, shapes, tag, words
+
+COLORS = ["#45b5f5", "#ffb627"]  # Each team has its color on every card.
 
 
 def check_bars(picture, name, length, expected):
@@ -45,22 +46,37 @@ def drawn_turning_points(picture):
     return [(n[0], n[-1], int(a + b), int(c + d)) for n, (a, b, c, d) in zip(numbers, rates)]
 
 
-def check_match(first, chase, overs, wickets):
-    pictures = {chart: draw(first + chase, overs, wickets, chart) for chart in ["overs", "partnerships", "chase"]}
+def check_scoreboard(picture, match):
+    expected = [model.headline(match)]
+    for team, balls in zip(TEAMS, batted(match)):
+        score = model.scores(balls)[-1]
+        bowled = f"{score.balls // 6}.{score.balls % 6}".removesuffix(".0")
+        details = f"{bowled} of {counted(match.overs, 'over')} · {counted(score.extras, 'extra')}"
+        expected += [team, details, f"{score.runs}/{score.wickets}"]
+    assert words(picture) == expected
+    assert picture[0].text == model.headline(match)
+    assert [text.get("fill") for text in shapes(picture, "text")[3::3]] == COLORS[:len(batted(match))]
+
+
+def check_match(match):
+    first, chase = match.first, match.chase
+    check_scoreboard(draw(match, "--chart", "score"), match)
+    pictures = {chart: draw(match, "--chart", chart) for chart in ["overs", "partnerships", "chase"]}
     check_bars(pictures["overs"], "over", "height", model.over_runs(first) + model.over_runs(chase))
     check_bars(pictures["partnerships"], "partnership", "width", model.partnerships(first) + model.partnerships(chase))
     for picture in pictures.values():
         check_markers(picture, model.wicket_labels(first) + model.wicket_labels(chase))
-    expected = model.turning_points(chase, total(first) + 1, overs)
+    expected = model.turning_points(chase, total(first) + 1, match.overs)
     assert drawn_turning_points(pictures["chase"]) == expected
 
 
-for seed in range(300):
-    rng = random.Random(seed)
-    overs, wickets = rng.choice([1, 2, 5, 20, 21, 50, 120]), rng.choice([1, 3, 10, 10])
-    first = play(rng, TEAMS[0], overs, wickets, math.inf)
-    chase = play(rng, TEAMS[1], overs, wickets, total(first) + 1) if seed % 10 else []
+matches = {f"seed {seed}": model.random_match(seed) for seed in range(300)} | model.ODD_MATCHES
+for name, match in matches.items():
     try:
-        check_match(first, chase, overs, wickets)
+        check_match(match)
     except Exception as failure:
-        raise AssertionError(f"in the match with seed {seed}") from failure
+        raise AssertionError(f"in the match with {name}") from failure
+
+# The matches have to reach every kind of headline.
+for kind in ["batting first", "set a target", "need", "won by .* run", "won by .* wicket", "tied"]:
+    assert any(re.search(kind, model.headline(match)) for match in matches.values()), kind

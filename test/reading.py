@@ -21,12 +21,20 @@ def placed(element, x=0, y=0):
         yield from placed(child, x + dx, y + dy)
 
 
-def draw(balls, overs, wickets, chart):
+def draw(match, *options):
     log = io.StringIO()
-    csv.writer(log).writerows([Ball._fields, *balls])
-    command = [os.environ["PROGRAM"], "--overs", str(overs), "--wickets", str(wickets), "--chart", chart]
+    csv.writer(log).writerows([Ball._fields, *match.first, *match.chase])
+    command = [os.environ["PROGRAM"], "--overs", str(match.overs), "--wickets", str(match.wickets), *options]
     done = subprocess.run(command, input=log.getvalue().encode(), stdout=subprocess.PIPE, check=True)
     return ElementTree.fromstring(done.stdout)
+
+
+def shapes(parent, name):
+    return [element for element in parent.iter() if tag(element) == name]
+
+
+def words(parent):
+    return ["".join(text.itertext()) for text in shapes(parent, "text")]
 
 
 def groups(picture, name):
