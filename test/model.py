@@ -126,17 +126,27 @@ def wicket_labels(balls):
     return [f"{ball.dismissed} out, {total(balls[:at + 1])}/{n + 1}" for n, (at, ball) in enumerate(falls)]
 
 
-def turning_points(chase, target, overs):
-    """Returns each one's first ball, last ball, and rates before and after, in order of play."""
-    scores = [0] + [total(chase[:at + 1]) for at, ball in enumerate(chase) if is_legal(ball)]
+def scores_by_ball(balls):
+    """Returns the score at the start, and just after each legal ball."""
+    return [next(same) for _, same in itertools.groupby(scores(balls), lambda score: score.balls)]
+
+
+def required_rates(match):
+    """Returns the rate in hundredths after each number of balls at which the chase is in reach."""
     rates = {}
-    for bowled, score in enumerate(scores):
-        needed, left = target - score, 6 * overs - bowled
+    for score in scores_by_ball(match.chase) if match.chase else []:
+        needed, left = total(match.first) + 1 - score.runs, 6 * match.overs - score.balls
         if 0 < needed <= 6 * left:
-            rates[bowled] = math.floor(Fraction(600 * needed, left) + Fraction(1, 2))
+            rates[score.balls] = math.floor(Fraction(600 * needed, left) + Fraction(1, 2))
+    return rates
+
+
+def turning_points(match):
+    """Returns each one's first ball, last ball, and rates before and after, in order of play."""
+    rates = required_rates(match)
     stretches = [
         (a, b) for a, b in itertools.combinations(rates, 2)
-        if b - a <= 6 * math.ceil(overs / 10) and rates[a] != rates[b]
+        if b - a <= 6 * math.ceil(match.overs / 10) and rates[a] != rates[b]
     ]
     stretches.sort(key=lambda s: (-abs(rates[s[0]] - rates[s[1]]), s[1], -s[0]))
     chosen, used = [], set()

@@ -1,11 +1,13 @@
 #!/usr/bin/env python3
 """Plays random matches, and checks what the built program draws against a plain model of the spec."""
+import itertools
 import math
 import re
+from fractions import Fraction
 
 import model
 from model import TEAMS, batted, counted, total
-from reading import draw, groups, placed, shapes, tag, words
+from reading import center, draw, ends, grids, groups, is_nearest_pixel, key_color, shapes, tag, words
 
 COLORS = ["#45b5f5", "#ffb627"]  # Each team has its color on every card.
 
@@ -14,7 +16,7 @@ def check_bars(picture, name, length, expected):
     """Each bar has the right number of runs, and they're all drawn to one scale."""
     bars = groups(picture, name)
     assert [int(bar[0].text.split()[-2].replace(",", "")) for bar in bars] == expected
-    sizes = [sum(int(part.get(length)) for part in bar if tag(part) == "rect") for bar in bars]
+    sizes = [sum(part.get(length) for part in bar if tag(part) == "rect") for bar in bars]
     longest, most = max(sizes), max(expected)
     assert longest > 0 or most == 0
     assert all(abs(size * most - runs * longest) <= most for size, runs in zip(sizes, expected))
@@ -25,16 +27,16 @@ def check_markers(picture, expected):
     assert [marker[0].text for marker in groups(picture, "wicket")] == expected
     discs = {marker[1] for marker in groups(picture, "wicket")}
     centers = []
-    for element, dx, dy in placed(picture):
+    for element in picture.iter():
         if element in discs:
-            x, y = int(element.get("cx")) + dx, int(element.get("cy")) + dy
-            assert 10 <= x <= int(picture.get("width")) - 10
-            assert 10 <= y <= int(picture.get("height")) - 10
+            x, y = center(element)
+            assert 10 <= x <= picture.get("width") - 10
+            assert 10 <= y <= picture.get("height") - 10
             assert all(math.dist((x, y), other) > 20 for other in centers)
             centers.append((x, y))
         elif tag(element) == "rect":
-            left, top = int(element.get("x")) + dx, int(element.get("y")) + dy
-            right, bottom = left + int(element.get("width")), top + int(element.get("height"))
+            left, top = element.get("x"), element.get("y")
+            right, bottom = left + element.get("width"), top + element.get("height")
             assert not any(left - 10 < x < right + 10 and top - 10 < y < bottom + 10 for x, y in centers)
 
 
@@ -44,6 +46,48 @@ def drawn_turning_points(picture):
     rates = re.findall(r"Required rate \w+ from (\d+)\.(\d\d) to (\d+)\.(\d\d)", " ".join(picture.itertext()))
     assert len(rates) == len(numbers)
     return [(n[0], n[-1], int(a + b), int(c + d)) for n, (a, b, c, d) in zip(numbers, rates)]
+
+
+def check_line(points, expected):
+    assert len(points) == len(expected)
+    for (x, y), (exact_x, exact_y) in zip(points, expected):
+        assert is_nearest_pixel(x, exact_x) and is_nearest_pixel(y, exact_y)
+
+
+def check_score_lines(picture, match):
+    """Each team's line goes through its score after every delivery, and the target is in its place."""
+    grid = grids(picture)[0]
+    assert 0 in grid.numbers and len(grid.numbers) >= 2
+    assert all(is_nearest_pixel(x, grid.x(over, match.overs)) for over, x in grid.numbers.items())
+
+    lines = groups(picture, "score")
+    assert len(lines) == len(batted(match))
+    for (title, line, dot), balls, team, color in zip(lines, batted(match), TEAMS, COLORS):
+        scores = model.scores(balls)
+        check_line(line.get("points"), [(grid.x(s.balls, 6 * match.overs), grid.y(s.runs)) for s in scores])
+        assert center(dot) == line.get("points")[-1]
+        assert title.text == f"{team}: {scores[-1].runs}/{scores[-1].wickets}"
+        assert line.get("stroke") == key_color(picture, team) == color
+
+    targets = [total(match.first) + 1] if match.chase or model.has_ended(match, match.first) else []
+    assert [text for text in words(picture) if text.startswith("Target")] == [f"Target {runs}" for runs in targets]
+    dashes = [end for line in shapes(picture, "line") if line.get("stroke-dasharray") for end in ends(line)]
+    check_line(dashes, [(x, grid.y(runs)) for runs in targets for x in [grid.left, grid.right]])
+
+
+def check_rate_line(picture, match):
+    """The line goes through the rate after each ball, and breaks while the chase is out of reach."""
+    rates = model.required_rates(match)
+    pieces = [list(balls) for is_known, balls in itertools.groupby(range(6 * match.overs), rates.__contains__) if is_known]
+    score_lines = [group[1] for group in groups(picture, "score")]
+    lines = [line for line in shapes(picture, "polyline") if line not in score_lines]
+    assert len(lines) == len(pieces)
+
+    plots = grids(picture)
+    assert len(plots) == (2 if rates else 1)
+    for line, piece in zip(lines, pieces):
+        expected = [(plots[0].x(ball, 6 * match.overs), plots[1].y(Fraction(rates[ball], 100))) for ball in piece]
+        check_line(line.get("points"), expected)
 
 
 def check_scoreboard(picture, match):
@@ -66,8 +110,10 @@ def check_match(match):
     check_bars(pictures["partnerships"], "partnership", "width", model.partnerships(first) + model.partnerships(chase))
     for picture in pictures.values():
         check_markers(picture, model.wicket_labels(first) + model.wicket_labels(chase))
-    expected = model.turning_points(chase, total(first) + 1, match.overs)
+    expected = model.turning_points(match)
     assert drawn_turning_points(pictures["chase"]) == expected
+    check_score_lines(pictures["chase"], match)
+    check_rate_line(pictures["chase"], match)
 
 
 matches = {f"seed {seed}": model.random_match(seed) for seed in range(300)} | model.ODD_MATCHES

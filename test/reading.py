@@ -5,6 +5,8 @@ import os
 import re
 import subprocess
 import xml.etree.ElementTree as ElementTree
+from collections import namedtuple
+from fractions import Fraction
 
 from model import Ball
 
@@ -13,12 +15,21 @@ def tag(element):
     return element.tag.split("}")[1]
 
 
-def placed(element, x=0, y=0):
-    """Yields each element in the order that it's drawn, with the offset that applies to it."""
-    dx, dy = map(int, re.findall(r"-?\d+", element.get("transform", "0 0")))
-    yield element, x + dx, y + dy
+def make_absolute(element, dx=0, dy=0):
+    """Turns each coordinate into a number, measured from the picture's corner."""
+    x, y = map(int, re.findall(r"-?\d+", element.get("transform", "0 0")))
+    dx, dy = dx + x, dy + y
+    for name, value in element.items():
+        if name in ("x", "x1", "x2", "cx"):
+            element.set(name, int(value) + dx)
+        elif name in ("y", "y1", "y2", "cy"):
+            element.set(name, int(value) + dy)
+        elif name in ("width", "height", "r", "font-size"):
+            element.set(name, int(value))
+        elif name == "points":
+            element.set(name, [(int(x) + dx, int(y) + dy) for x, y in re.findall(r"(\S+),(\S+)", value)])
     for child in element:
-        yield from placed(child, x + dx, y + dy)
+        make_absolute(child, dx, dy)
 
 
 def draw(match, *options):
@@ -26,7 +37,9 @@ def draw(match, *options):
     csv.writer(log).writerows([Ball._fields, *match.first, *match.chase])
     command = [os.environ["PROGRAM"], "--overs", str(match.overs), "--wickets", str(match.wickets), *options]
     done = subprocess.run(command, input=log.getvalue().encode(), stdout=subprocess.PIPE, check=True)
-    return ElementTree.fromstring(done.stdout)
+    picture = ElementTree.fromstring(done.stdout)
+    make_absolute(picture)
+    return picture
 
 
 def shapes(parent, name):
@@ -39,3 +52,57 @@ def words(parent):
 
 def groups(picture, name):
     return [element for element in picture.iter() if element.get("class") == name]
+
+
+def center(circle):
+    return circle.get("cx"), circle.get("cy")
+
+
+def ends(line):
+    return (line.get("x1"), line.get("y1")), (line.get("x2"), line.get("y2"))
+
+
+def is_nearest_pixel(drawn, exact):
+    return abs(drawn - exact) <= Fraction(1, 2)
+
+
+def key_color(picture, name):
+    """Returns the color that the legend gives for this name."""
+    elements = list(picture.iter())
+    return next(a.get("fill") for a, b in zip(elements, elements[1:]) if tag(a) == "rect" and b.text == name)
+
+
+class Grid(namedtuple("Grid", "left right bottom top most numbers")):
+    """A plot's area. `most` is the value at its top, and `numbers` has the x of each over's number."""
+
+    def y(self, value):
+        assert 0 <= value <= self.most
+        return self.bottom - Fraction(value * (self.bottom - self.top), self.most)
+
+    def x(self, value, most):
+        return self.left + Fraction(value * (self.right - self.left), most)
+
+
+def grids(picture):
+    """Reads each plot's scale from the numbers on its axes, as a viewer would."""
+    plots, elements = [], list(picture.iter())
+    labels = {text for bar in groups(picture, "over") for text in shapes(bar, "text")}
+    for before, text in zip(elements, elements[1:]):
+        if text.get("font-size") != 12 or text in labels:
+            continue
+        if text.get("text-anchor") == "end":
+            if text.text == "0":
+                plots.append(({}, {}))
+            assert abs(text.get("y") - before.get("y1")) < 6
+            plots[-1][0][int(text.text)] = before
+        elif text.text != "Overs":
+            plots[-1][1][int(text.text)] = text.get("x")
+
+    found = []
+    for lines, numbers in plots:
+        (left, bottom), (right, _) = ends(lines[0])
+        grid = Grid(left, right, bottom, lines[max(lines)].get("y1"), max(lines), numbers)
+        assert grid.bottom - grid.top >= 80 and grid.right - grid.left >= 400
+        assert all(is_nearest_pixel(line.get("y1"), grid.y(value)) for value, line in lines.items())
+        found.append(grid)
+    return found
