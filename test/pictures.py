@@ -7,7 +7,7 @@ from fractions import Fraction
 
 import model
 from model import TEAMS, batted, counted, total
-from reading import center, draw, ends, grids, groups, is_nearest_pixel, key_color, shapes, tag, words
+from reading import box, center, draw, ends, grids, groups, is_nearest_pixel, key_color, shapes, tag, words
 
 COLORS = ["#45b5f5", "#ffb627"]  # Each team has its color on every card.
 
@@ -90,6 +90,43 @@ def check_rate_line(picture, match):
         check_line(line.get("points"), expected)
 
 
+def check_turning_points(picture, match):
+    """Each one's band covers just its balls, and has the letter of a caption that's true of them."""
+    plots, scores = grids(picture), model.scores_by_ball(match.chase)
+    bands, picks = groups(picture, "turning-point"), model.turning_points(match)
+    assert len(bands) == len(picks)
+
+    captions, band_edge, badge_edge = [], 0, 0
+    for (_, band, badge, label), letter, (first, last, before, after) in zip(bands, "ABC", picks):
+        left, top, right, bottom = box(band)
+        assert is_nearest_pixel(left, plots[0].x(first - 1, 6 * match.overs))
+        assert is_nearest_pixel(right, plots[0].x(last, 6 * match.overs))
+        assert top <= plots[0].top and bottom >= plots[1].bottom
+        assert left >= band_edge and box(badge)[0] > badge_edge
+        band_edge, badge_edge = right, box(badge)[2]
+
+        # A letter may have moved aside for the other two.
+        assert abs(label.get("x") - (left + right) / 2) <= 2 * 24 + 1
+        favored = 0 if after > before else 1
+        assert label.text == letter and band.get("fill") == badge.get("fill") == COLORS[favored]
+
+        names = [f"{(ball - 1) // 6}.{(ball - 1) % 6 + 1}" for ball in [first, last]]
+        wickets = scores[last].wickets - scores[first - 1].wickets
+        captions += [
+            letter,
+            f"Ball {names[0]}" if first == last else f"Overs {names[0]} to {names[1]}",
+            f"{(after - before) / 100:+.2f}".replace("-", "−"),
+            f"Required rate {['rose', 'fell'][favored]} from {before / 100:.2f} to {after / 100:.2f}",
+            counted(scores[last].runs - scores[first - 1].runs, "run")
+            + (f" and {counted(wickets, 'wicket')}" if wickets else "")
+            + f" from {counted(last - first + 1, 'ball')}",
+            f"Swing to {TEAMS[favored]}",
+        ]
+
+    below = [text.text for text in shapes(picture, "text") if text.get("y") > plots[-1].bottom + 54]
+    assert below == (captions or (["No turning points"] if match.chase else []))
+
+
 def check_scoreboard(picture, match):
     expected = [model.headline(match)]
     for team, balls in zip(TEAMS, batted(match)):
@@ -114,6 +151,7 @@ def check_match(match):
     assert drawn_turning_points(pictures["chase"]) == expected
     check_score_lines(pictures["chase"], match)
     check_rate_line(pictures["chase"], match)
+    check_turning_points(pictures["chase"], match)
 
 
 matches = {f"seed {seed}": model.random_match(seed) for seed in range(300)} | model.ODD_MATCHES

@@ -62,6 +62,13 @@ def ends(line):
     return (line.get("x1"), line.get("y1")), (line.get("x2"), line.get("y2"))
 
 
+def box(rect):
+    """Returns the left, top, right and bottom edges."""
+    x, y, width, height = (rect.get(name) for name in ["x", "y", "width", "height"])
+    assert width >= 0 and height >= 0
+    return x, y, x + width, y + height
+
+
 def is_nearest_pixel(drawn, exact):
     return abs(drawn - exact) <= Fraction(1, 2)
 
