@@ -2,7 +2,7 @@
 import itertools
 import math
 import random
-from collections import Counter, namedtuple
+from collections import namedtuple
 from fractions import Fraction
 
 Ball = namedtuple("Ball", "team striker non_striker runs extras call dismissed")
@@ -108,17 +108,18 @@ def headline(match):
     return f"{TEAMS[0]} won by {counted(lead, 'run')}" if lead else "Match tied"
 
 
-def over_runs(balls):
-    runs, legal = Counter(), 0
-    for ball in balls:
-        runs[legal // 6] += ball.runs + ball.extras
-        legal += is_legal(ball)
-    return list(runs.values())
+def split(balls, key):
+    """Splits an innings wherever the key changes. The key is given a delivery and the score before it."""
+    spells = itertools.groupby(zip(balls, scores(balls)), lambda both: key(*both))
+    return [[ball for ball, _ in spell] for _, spell in spells]
+
+
+def overs(balls):
+    return split(balls, lambda _, before: before.balls // 6)
 
 
 def partnerships(balls):
-    spells = itertools.groupby(zip(balls, scores(balls)), lambda b: ({b[0].striker, b[0].non_striker}, b[1].wickets))
-    return [total(ball for ball, _ in spell) for _, spell in spells]
+    return split(balls, lambda ball, before: ({ball.striker, ball.non_striker}, before.wickets))
 
 
 def wicket_labels(balls):

@@ -12,14 +12,77 @@ from reading import box, center, draw, ends, grids, groups, is_nearest_pixel, ke
 COLORS = ["#45b5f5", "#ffb627"]  # Each team has its color on every card.
 
 
-def check_bars(picture, name, length, expected):
+def check_bars(picture, name, length, spells):
     """Each bar has the right number of runs, and they're all drawn to one scale."""
+    expected = [total(spell) for spell in spells]
     bars = groups(picture, name)
     assert [int(bar[0].text.split()[-2].replace(",", "")) for bar in bars] == expected
     sizes = [sum(part.get(length) for part in bar if tag(part) == "rect") for bar in bars]
     longest, most = max(sizes), max(expected)
     assert longest > 0 or most == 0
     assert all(abs(size * most - runs * longest) <= most for size, runs in zip(sizes, expected))
+
+
+def check_overs(picture, match):
+    """Each bar stands over its number, with the runs off the bat and then the extras, at their heights."""
+    plots, bars = grids(picture), iter(groups(picture, "over"))
+    assert len(plots) == len(batted(match)) and len({grid.most for grid in plots}) == 1
+    check_team_headings(picture, match)
+    for grid, balls, color in zip(plots, batted(match), COLORS):
+        assert grid.numbers
+        assert all(is_middle_of_over(x, grid, over - 1, match) for over, x in grid.numbers.items())
+        for over, deliveries in enumerate(model.overs(balls)):
+            bar, score = next(bars), model.scores(deliveries)[-1]
+            assert bar[0].text == f"Over {over + 1}: {counted(score.runs, 'run')}"
+            is_narrow = bar[1].get("width") < 8 * len(str(score.runs))
+            assert words(bar) == [str(score.runs)] or (is_narrow and not words(bar))
+
+            parts = [(0, score.runs - score.extras, color)]
+            if score.extras:
+                parts.append((score.runs - score.extras, score.runs, key_color(picture, "Extras")))
+            assert len(shapes(bar, "rect")) == len(parts)
+            for rect, (low, high, fill) in zip(shapes(bar, "rect"), parts):
+                left, top, right, bottom = box(rect)
+                assert right > left and is_middle_of_over((left + right) // 2, grid, over, match)
+                assert is_nearest_pixel(bottom, grid.y(low)) and is_nearest_pixel(top, grid.y(high))
+                assert rect.get("fill") == fill
+
+
+def is_middle_of_over(x, grid, over, match):
+    return x == math.floor(grid.x(2 * over + 1, 2 * match.overs))
+
+
+def check_team_headings(picture, match):
+    headings = [(text.text, text.get("fill")) for text in shapes(picture, "text") if text.text in TEAMS]
+    assert headings == list(zip(TEAMS, COLORS))[:len(batted(match))]
+
+
+def check_partnerships(picture, match):
+    """Each bar has its pair's names, runs and balls, and its parts are end to end at their sizes."""
+    bars = iter(groups(picture, "partnership"))
+    most = max(1, *(total(spell) for balls in batted(match) for spell in model.partnerships(balls)))
+    check_team_headings(picture, match)
+    for balls, color in zip(batted(match), COLORS):
+        for spell in model.partnerships(balls):
+            bar, score = next(bars), model.scores(spell)[-1]
+            names = [spell[0].striker, spell[0].non_striker]
+            shares = [sum(ball.runs for ball in spell if ball.striker == name) for name in names]
+            phrases = [f"{name} {runs}" for name, runs in zip(names, shares)]
+            if score.extras:
+                shares.append(score.extras)
+                phrases.append(counted(score.extras, "extra"))
+            assert bar[0].text == f"{names[0]} and {names[1]}: {counted(score.runs, 'run')}"
+            assert words(bar) == [" · ".join(phrases), f"{score.runs}{'' if score.wickets else '*'}", f"({score.balls})"]
+
+            # The line behind the bar is as long as the biggest partnership.
+            (start, _), (end, _) = ends(shapes(bar, "line")[0])
+            edges = [start + Fraction(runs * (end - start), most) for runs in itertools.accumulate([0] + shares)]
+            check_line([box(rect)[::2] for rect in shapes(bar, "rect")], list(zip(edges, edges[1:])))
+
+            fills = [rect.get("fill") for rect in shapes(bar, "rect")]
+            assert fills == [span.get("fill") for span in shapes(bar, "tspan")]
+            assert fills[0] == color and len(set(fills)) == len(fills)
+            assert fills[2:] == ([key_color(picture, "Extras")] if score.extras else [])
 
 
 def check_markers(picture, expected):
@@ -143,8 +206,10 @@ def check_match(match):
     first, chase = match.first, match.chase
     check_scoreboard(draw(match, "--chart", "score"), match)
     pictures = {chart: draw(match, "--chart", chart) for chart in ["overs", "partnerships", "chase"]}
-    check_bars(pictures["overs"], "over", "height", model.over_runs(first) + model.over_runs(chase))
+    check_bars(pictures["overs"], "over", "height", model.overs(first) + model.overs(chase))
     check_bars(pictures["partnerships"], "partnership", "width", model.partnerships(first) + model.partnerships(chase))
+    check_overs(pictures["overs"], match)
+    check_partnerships(pictures["partnerships"], match)
     for picture in pictures.values():
         check_markers(picture, model.wicket_labels(first) + model.wicket_labels(chase))
     expected = model.turning_points(match)
