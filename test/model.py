@@ -122,6 +122,16 @@ def partnerships(balls):
     return split(balls, lambda ball, before: ({ball.striker, ball.non_striker}, before.wickets))
 
 
+def falls(match):
+    """Returns each dismissal's innings, its over and the score just after it."""
+    return [
+        (innings, before.balls // 6, after)
+        for innings, balls in enumerate(batted(match))
+        for ball, before, after in zip(balls, scores(balls), scores(balls)[1:])
+        if ball.dismissed
+    ]
+
+
 def wicket_labels(balls):
     falls = [(at, ball) for at, ball in enumerate(balls) if ball.dismissed]
     return [f"{ball.dismissed} out, {total(balls[:at + 1])}/{n + 1}" for n, (at, ball) in enumerate(falls)]

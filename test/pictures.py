@@ -7,7 +7,7 @@ from fractions import Fraction
 
 import model
 from model import TEAMS, batted, counted, total
-from reading import box, center, draw, ends, grids, groups, is_nearest_pixel, key_color, shapes, tag, words
+from reading import bounds, box, center, draw, ends, grids, groups, is_nearest_pixel, key_color, shapes, tag, words
 
 COLORS = ["#45b5f5", "#ffb627"]  # Each team has its color on every card.
 
@@ -86,9 +86,15 @@ def check_partnerships(picture, match):
 
 
 def check_markers(picture, expected):
-    """Each dismissal has a marker inside the picture, and no other marker, bar or card covers it."""
-    assert [marker[0].text for marker in groups(picture, "wicket")] == expected
-    discs = {marker[1] for marker in groups(picture, "wicket")}
+    """Each dismissal has a numbered marker inside the picture, and nothing that's drawn later covers it."""
+    markers = groups(picture, "wicket")
+    assert [marker[0].text for marker in markers] == expected
+    for title, disc, number in markers:
+        assert disc.get("r") >= 9 and number.get("fill") != disc.get("fill")
+        assert number.text == title.text.split("/")[-1]
+        assert math.dist(center(disc), (number.get("x"), number.get("y"))) < 5
+
+    discs, numbers = {marker[1] for marker in markers}, {marker[2] for marker in markers}
     centers = []
     for element in picture.iter():
         if element in discs:
@@ -97,10 +103,48 @@ def check_markers(picture, expected):
             assert 10 <= y <= picture.get("height") - 10
             assert all(math.dist((x, y), other) > 20 for other in centers)
             centers.append((x, y))
-        elif tag(element) == "rect":
-            left, top = element.get("x"), element.get("y")
-            right, bottom = left + element.get("width"), top + element.get("height")
+        elif centers and element not in numbers and tag(element) not in ("g", "title", "tspan"):
+            left, top, right, bottom = bounds(element)
             assert not any(left - 10 < x < right + 10 and top - 10 < y < bottom + 10 for x, y in centers)
+
+
+def marker_feet(picture, match, lift):
+    """Returns the point that each marker's stem rises from. It's longer than `lift` only to clear a marker."""
+    stems = [line for line in shapes(picture, "line") if line.get("stroke") in COLORS]
+    centers = [center(marker[1]) for marker in groups(picture, "wicket")]
+    assert [stem.get("stroke") for stem in stems] == [COLORS[innings] for innings, _, _ in model.falls(match)]
+    assert [ends(stem)[1] for stem in stems] == centers
+    for at, ((foot_x, foot_y), (x, y)) in enumerate(map(ends, stems)):
+        assert x == foot_x and y <= foot_y - lift
+        assert y == foot_y - lift or any(abs(x - other[0]) < 21 and other[1] - y == 21 for other in centers[:at])
+    return [ends(stem)[0] for stem in stems]
+
+
+def check_chase_markers(picture, match):
+    """Each marker stands at its team's score as the wicket fell, and has that team's color."""
+    grid, falls = grids(picture)[0], model.falls(match)
+    expected = [(grid.x(score.balls, 6 * match.overs), grid.y(score.runs)) for _, _, score in falls]
+    check_line(marker_feet(picture, match, 0), expected)
+    assert [marker[1].get("fill") for marker in groups(picture, "wicket")] == [COLORS[fall[0]] for fall in falls]
+
+
+def check_over_markers(picture, match):
+    """Each marker stands on the bar of the over in which it fell, or just above that bar's number."""
+    plots, bars = grids(picture), groups(picture, "over")
+    first_bars = [0, len(model.overs(match.first))]
+    for (x, y), (innings, over, _) in zip(marker_feet(picture, match, 12), model.falls(match)):
+        bar = bars[first_bars[innings] + over]
+        assert is_middle_of_over(x, plots[innings], over, match)
+        assert y == min(rect.get("y") for rect in shapes(bar, "rect")) - (16 if words(bar) else 0)
+
+
+def check_partnership_markers(picture, match):
+    """Each marker stands just to the left of the bar of the partnership that it ended."""
+    spells = [spell for balls in batted(match) for spell in model.partnerships(balls)]
+    broken = [bar for bar, spell in zip(groups(picture, "partnership"), spells) if spell[-1].dismissed]
+    for marker, bar in zip(groups(picture, "wicket"), broken):
+        (x, y), (left, top, _, bottom) = center(marker[1]), box(shapes(bar, "rect")[0])
+        assert left - 30 < x < left and top < y < bottom
 
 
 def drawn_turning_points(picture):
@@ -210,8 +254,13 @@ def check_match(match):
     check_bars(pictures["partnerships"], "partnership", "width", model.partnerships(first) + model.partnerships(chase))
     check_overs(pictures["overs"], match)
     check_partnerships(pictures["partnerships"], match)
+    labels = model.wicket_labels(first) + model.wicket_labels(chase)
     for picture in pictures.values():
-        check_markers(picture, model.wicket_labels(first) + model.wicket_labels(chase))
+        check_markers(picture, labels)
+    check_markers(draw(match), 3 * labels)  # This is the whole screen.
+    check_chase_markers(pictures["chase"], match)
+    check_over_markers(pictures["overs"], match)
+    check_partnership_markers(pictures["partnerships"], match)
     expected = model.turning_points(match)
     assert drawn_turning_points(pictures["chase"]) == expected
     check_score_lines(pictures["chase"], match)

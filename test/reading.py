@@ -69,6 +69,22 @@ def box(rect):
     return x, y, x + width, y + height
 
 
+def bounds(shape):
+    """Returns a box around any shape, with a text taken to be as wide as it could be."""
+    if tag(shape) == "rect":
+        return box(shape)
+    if tag(shape) == "circle":
+        (x, y), reach = center(shape), shape.get("r") + 1
+        return x - reach, y - reach, x + reach, y + reach
+    if tag(shape) == "text":
+        size = shape.get("font-size")
+        width = size * len("".join(shape.itertext()))
+        left = shape.get("x") - width * {"start": 0, "middle": 0.5, "end": 1}[shape.get("text-anchor", "start")]
+        return left, shape.get("y") - size, left + width, shape.get("y") + size / 4
+    xs, ys = zip(*(ends(shape) if tag(shape) == "line" else shape.get("points")))
+    return min(xs), min(ys), max(xs), max(ys)
+
+
 def is_nearest_pixel(drawn, exact):
     return abs(drawn - exact) <= Fraction(1, 2)
 
