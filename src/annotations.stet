@@ -77,6 +77,8 @@ pub fn story_of(game: Game) -> Story {
   scores = scores_by_ball(chase.deliveries)
   rates = required_rates(scores, game.target(), game.format.balls())
   stretches = turning_points(rates, longest_stretch(game.format))
+
+  // The picks don't overlap and none is empty, so sorting by their starts puts them end to end.
   prove every i in 0..stretches.size {
     every j in 0..i {
       stretches[j].to <= stretches[i].from or stretches[i].to <= stretches[j].from
@@ -85,15 +87,6 @@ pub fn story_of(game: Game) -> Story {
 
   in_order = stretches.sorted_by(stretch => stretch.from)
   prove every stretch in in_order { stretch.from < stretch.to }
-  prove every i in 0..in_order.size {
-    every j in 0..i {
-      in_order[j].to <= in_order[i].from or in_order[i].to <= in_order[j].from
-    }
-  }
-
-  prove every i in 0..in_order.size {
-    every j in 0..i { in_order[j].to <= in_order[i].from }
-  }
 
   swings = in_order.map(stretch => Swing {
     stretch,

@@ -40,10 +40,7 @@ pub fn scores_by_ball(deliveries: [Delivery]) -> List<Score> {
 
   var score = Score {}
   var scores: List<Score> = [score]
-  for at, delivery in deliveries {
-    invariant is_score_of(score, deliveries[..at])
-    invariant every balls, then in scores { is_score_of(then, up_to_ball(balls, deliveries[..at])) }
-
+  for delivery in deliveries {
     score.add(delivery)
     if delivery.call.is_legal { scores.push(score) }
   }

@@ -114,6 +114,7 @@ pub fn turning_points(rates: [Rate?], longest: Int) -> List<Stretch> {
     }
   }
 
+  // The same, in terms of their ends, for a caller that puts them in order.
   claim every i in 0..result.size { is_clear_of(result[..i], result[i].from, result[i].to) }
 
   // Each is the biggest swing that the ones before it leave, and the list is short only if they
