@@ -41,19 +41,34 @@ biggest that doesn't overlap it, and then a third. Rates above 36 an over are le
 
 ## What's proved and what's tested
 
-These are proved of the numbers and positions that the charts are drawn from:
+These are proved of the numbers and positions that the charts are drawn from, for any deliveries:
 
-- An innings' overs add up to its total, extras included, and so do its partnerships.
-- Wides and no-balls never count as balls, and every over but the last has six legal ones.
-- Each batter's shares of the partnerships add up to the runs that they hit.
-- No ball is in two turning points, and each is the biggest swing that the earlier picks leave.
-- The required rate for a number of runs and balls is right to the nearest hundredth. Finding the
-  runs that were needed at each ball is only tested.
-- There are as many falls of wicket as dismissals. The markers that are placed together on the chase
-  or on an innings' over bars never touch, and none is lost. Giving each fall its marker is only
+- **Overs.** Each has the runs, extras and wickets of just its own deliveries, and they add up to
+  the innings' total. Every over but the last has six legal balls.
+- **Partnerships.** One ends just at a dismissal or a change of pair. Each has its own batters,
+  their runs, its extras, its balls and its wicket, and they add up to the innings' total.
+- **Wides and no-balls** never count as balls in a score, an over, a partnership, a fall of wicket
+  or the required rate.
+- **Falls of wicket.** Each dismissal has its own, in order, with the right batter, over and score.
+- **The required rate,** at the start and after each legal ball, is the one that the deliveries
+  give, to the nearest hundredth.
+- **Turning points.** The swings that go to be annotated are the ones that were picked from those
+  rates, in order of play, with the right rates, runs and wickets. No ball is in two, and each is
+  the biggest that the earlier picks leave. Which of two equal swings is picked is only tested.
+- **Markers** that are placed together, on the chase or on an innings' over bars, never touch, and
+  none is lost. Giving each fall its marker, at the right spot, is only tested.
+- **The result.** The winner, a tie and the margin, in runs or in wickets, are right, and a winning
+  headline begins with the winner's name. Its other words, and cutting a long name short, are only
   tested.
-- The winner, a tie, and a margin in runs are right. A margin in wickets is only tested.
+- **The end of an innings.** No game that's read goes on past its overs, its wickets or its target,
+  and a delivery that could still have been bowled is never refused as too late.
 
-Reading the log and writing the SVG, with its words, are only tested. test/pictures.py reads back
-the pictures of 300 random matches, and compares their bars, markers and turning points with a
-plain model. Arithmetic is checked for overflow at run time.
+The proofs stop at both ends: turning the log's rows into deliveries, and turning the numbers into
+SVG, are only tested. So is refusing to save over the log. Arithmetic is checked for overflow at run
+time.
+
+test/pictures.py draws 300 random matches and a few odd ones, and compares what it reads back with
+the plain model in test/model.py. It measures the bars, both score lines, the target, the rate's
+line, the shaded bands and the markers to the nearest pixel, against the picture's own axes where
+it has them. It also reads the scoreboard and the captions, and checks that no later shape covers a
+marker. It reads the SVG and doesn't render it, so it can't see how a viewer's fonts fit.
