@@ -72,6 +72,13 @@ test "each failure has its message and exit code, and leaves the files alone" wi
   })
 }
 
+test "a log that comes through a pipe isn't saved over" with scenarios {
+  with_tool(() => {
+    expect run_command("-o log", input: log).exit_code == 2
+    expect read_file("log") == log
+  })
+}
+
 test "a refused log leaves an existing picture alone" with scenarios {
   with_tool(() => {
     expect run_command("log -o match.svg").exit_code == 0
