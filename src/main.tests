@@ -1,5 +1,5 @@
 // These tests run the real main on a simulated machine.
-import server/scenarios { CommandResult, read_file, run_command }
+import server/scenarios { CommandResult, read_file, run_command, write_file }
 
 const log = """
   team,striker,non_striker,runs,extras,call,dismissed
@@ -76,6 +76,30 @@ test "a log that comes through a pipe isn't saved over" with scenarios {
   with_tool(() => {
     expect run_command("-o log", input: log).exit_code == 2
     expect read_file("log") == log
+  })
+}
+
+test "no log is saved over, whichever one is being drawn" with scenarios {
+  kept = each(
+    log,
+    log + "\nFoxes,Gil,Fay,a mistake",
+    "\u{feff}\r\nRuns, Team ,bowler,striker,non_striker,extras,call,dismissed\r\n",
+  )
+  first_over = log.cut_text("Foxes").0
+  command = each("kept -o kept", "log -o kept", "-o kept")
+  with_tool(() => {
+    write_file("kept", kept)
+    expect run_command(command, input: first_over).exit_code == 2
+    expect read_file("kept") == kept
+  })
+}
+
+test "any other file is replaced" with scenarios {
+  before = each("", "<svg xmlns='http://www.w3.org/2000/svg'/>", "team,runs\n", "a \"quote")
+  with_tool(() => {
+    write_file("match.svg", before)
+    expect run_command("log -o match.svg") == CommandResult {}
+    expect read_file("match.svg") == run_command("log").stdout
   })
 }
 
