@@ -47,6 +47,6 @@
 - Turning points are lettered in order of play.
 - A marker that would touch another rises on a stem, and the chart grows if it needs the room.
 - Long names are cut short with an ellipsis, and a bar that's too narrow for its number has none.
-- `--out` can't be the log, whether that's named or redirected to standard input. A log that comes
-  through a pipe can't be recognized.
+- `--out` can't be a log, which is any file that begins with a log's header, or a file that can't be
+  read to find out. Any other file is replaced.
 - A refused log leaves an existing picture alone.

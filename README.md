@@ -64,7 +64,7 @@ These are proved of the numbers and positions that the charts are drawn from, fo
   and a delivery that could still have been bowled is never refused as too late.
 
 The proofs stop at both ends: turning the log's rows into deliveries, and turning the numbers into
-SVG, are only tested. So is refusing to save over the log. Arithmetic is checked for overflow at run
+SVG, are only tested. So is refusing to save over a log. Arithmetic is checked for overflow at run
 time.
 
 test/pictures.py draws 300 random matches and a few odd ones, and compares what it reads back with

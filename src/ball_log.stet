@@ -146,7 +146,8 @@ fn Scorebook.record(edit self, team: Str, take delivery: Delivery) {
   @innings[@innings.size - 1].deliveries.push(delivery)
 }
 
-fn read_rows(text: Str, format: Format) -> Game {
+// Reads the header, and stops before the first delivery.
+fn read_header(text: Str) -> csv.Reader {
   if text.is_blank() { fail BadLog { line: 1, problem: :no_deliveries } }
   var row = csv.named_reader(text, ',')
   row.rename_columns(name => name.trim().lower_ascii())
@@ -156,7 +157,17 @@ fn read_rows(text: Str, format: Format) -> Game {
     }
   }
 
-  var book = Scorebook { format }
+  row
+}
+
+// Whether this begins as a log does, even if its rows have mistakes.
+pub fn has_header(text: Str) -> Bool {
+  _ = read_header(text) catch _ { return false }
+  true
+}
+
+fn read_rows(text: Str, format: Format) -> Game {
+  var row = read_header(text), book = Scorebook { format }
   while row.next() {
     book.record(read_name(row, "team"), read_delivery(row)) catch problem {
       fail BadLog { line: row.line, problem }

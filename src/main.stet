@@ -18,29 +18,24 @@ data Options {
 
 Options is cli.Cli { log as "LOG", out as "-o --out", charts as "--chart" }
 
-type Failure = bad_log(Text) | read_failed(Text) | write_failed(Text)
+type Failure = out_is_log | bad_log(Text) | read_failed(Text) | write_failed(Text)
 
-// The log is a file if it's named, or if standard input is redirected from one.
-fn open_log(options: Options) -> io.File? {
-  if options.log is some(log) { io.open(log.path()) } else { io.open_stdin() }
-}
-
-fn is_saved_over(log: io.File, out: Path) -> Bool {
-  target = io.stat(out) catch e { fail Failure.write_failed("{e}") }
-  target is some(stat) and stat.is_same_file(log.stat())
+// A log is known by what it holds, since one that's piped in has no name to compare.
+fn holds_log(path: Path) -> Bool {
+  io.stat(path)?.kind == :file and ball_log.has_header(io.read(path).utf8_lossy())
 }
 
 fn read_log(options: Options) -> Text {
-  file = open_log(options)
-  if file is some(log) and options.out is some(out) and is_saved_over(log, out.path()) {
-    fail Failure.read_failed("--out is the log")
-  }
-
-  bytes = if file is some(log) { log.read_all() } else { io.read_stdin() }
+  bytes = io.reader_or_stdin(options.log?.path()).read_all()
   bytes.into_text() else fail Failure.bad_log("the log isn't UTF-8")
 }
 
 fn run(options: Options) {
+  if options.out is some(out) {
+    is_log = holds_log(out.path()) catch e { fail Failure.write_failed("{e}") }
+    if is_log { fail Failure.out_is_log }
+  }
+
   text = read_log(options) catch io.Error(e) { fail Failure.read_failed("{e}") }
   format = Format { overs: options.overs, wickets: options.wickets }
   played = ball_log.read_game(text, format) catch e {
@@ -61,6 +56,7 @@ fn main() -> u8 {
   options = cli.read<Options>("innings") catch e { return cli.report(e) }
   run(options) catch failure {
     return match failure {
+      :out_is_log => report_error(2, "--out is a log")
       :bad_log(message) => report_error(1, message)
       :read_failed(message) => report_error(2, message)
       :write_failed(message) => report_error(3, "the picture wasn't written: {message}")

@@ -64,7 +64,7 @@ test "each failure has its message and exit code, and leaves the files alone" wi
       == refused(1, "line 8: the team is already all out (see --wickets)")
     expect run_command("", input: [0xff]) == refused(1, "the log isn't UTF-8")
     expect run_command("x") == refused(2, "\"x\": no such file or folder")
-    expect run_command("log -o log") == refused(2, "--out is the log")
+    expect run_command("log -o log") == refused(2, "--out is a log")
     expect run_command("log --overs 0").exit_code == 2
     expect run_command("log -o nowhere/match.svg").exit_code == 3
     expect read_file("log") == log

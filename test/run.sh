@@ -25,20 +25,28 @@ mv out printed.svg
 expect_exit 0 "$PROGRAM" -o saved.svg < log.csv
 cmp printed.svg saved.svg
 
-# --out can't be the log, by any name, even if that's on standard input.
+# --out can't be a log, by any name, however the one that's drawn comes in.
 cp log.csv kept.csv
 ln -s log.csv link.csv
-for name in log.csv ./log.csv link.csv; do
+for name in log.csv ./log.csv link.csv kept.csv; do
   expect_exit 2 "$PROGRAM" log.csv -o $name
-  expect_text err '--out is the log'
+  expect_text err '--out is a log'
   expect_exit 2 "$PROGRAM" -o $name < log.csv
-  expect_text err '--out is the log'
+  expect_text err '--out is a log'
+  cat log.csv | expect_exit 2 "$PROGRAM" -o $name
+  expect_text err '--out is a log'
   cmp log.csv kept.csv
 done
 
 # Any other file is replaced.
-expect_exit 0 "$PROGRAM" -o kept.csv < log.csv
-cmp printed.svg kept.csv
+echo 'not a log' > other.csv
+expect_exit 0 "$PROGRAM" -o other.csv < log.csv
+cmp printed.svg other.csv
+
+# A stream is written to, and never read.
+expect_exit 0 "$PROGRAM" log.csv -o /dev/stdout
+cmp printed.svg out
+"$PROGRAM" log.csv -o /dev/stdout | cmp printed.svg -
 
 # An --out that can't even be looked at is a failure to write.
 ln -s loop loop
