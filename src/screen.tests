@@ -17,3 +17,35 @@ test "the headline says which of a club's two teams won" {
   picture = draw(match_between("{club} First XI", "{club} Second XI"), [:score])
   expect picture.contains("First XI won by 6 runs</text>")
 }
+
+// Returns each piece of text that has a name in it, if names begin with Q.
+fn namings(game: Game) -> List<Text> {
+  picture = draw(game, Chart.all)
+  pieces = picture.split('>').map(rest => "{rest.cut('<').0}")
+  pieces.filter(piece => piece.contains("Q") or piece.contains("…"))
+}
+
+const fillers: List<Text> = ["Club ", "W", "i", "東京", "e\u{301}", "Wanniarachchige "]
+const endings: List<Text> = ["", "A", "B", " A", " Women", " Club", "1", "11", "京"]
+
+test "two teams, or two partners, are told apart wherever they're named" (
+  filler: u8,
+  before: u8,
+  after: u8,
+  differences: (u8, u8),
+) {
+  word = fillers[filler % fillers.size]
+  names = [differences.0, differences.1].map(difference => {
+    ending = endings[difference % endings.size]
+    "{"Q{word.repeat(before % 64)}{ending}{word.repeat(after % 4 * 20)}".trim()}"
+  })
+
+  // A viewer shows a run of spaces as one.
+  if names[0].words().list() == names[1].words().list() { return }
+
+  // Swapping the names has to change every place that has one.
+  told = namings(match_between(names[0], names[1]))
+  swapped = namings(match_between(names[1], names[0]))
+  expect told.size >= 15 and told.size == swapped.size
+  for at, piece in told { expect piece != swapped[at] }
+}
