@@ -46,7 +46,10 @@
 - The winning ball is in no turning point, since no rate is required after it.
 - Turning points are lettered in order of play.
 - A marker that would touch another rises on a stem, and the chart grows if it needs the room.
-- Long names are cut short with an ellipsis, and a bar that's too narrow for its number has none.
+- A long name is cut short with an ellipsis. If what's left could be the other team, or the batter's
+  partner, it's cut in the middle, and keeps the word that differs. Two batters who aren't in the
+  same partnership may still look alike, and a bar's tooltip has their whole names.
+- A bar that's too narrow for its number has none.
 - `--out` can't be a log, which is any file that begins with a log's header, or a file that can't be
   read to find out. Any other file is replaced.
 - A refused log leaves an existing picture alone.

@@ -2,6 +2,7 @@
 import markup
 import ./deliveries { Delivery, Score, balls_per_over, dismissals, legal_balls, total_runs }
 import ./game { Game }
+import ./names
 import ./required_rate { Rate, is_rate_for, rate_text, required_rates, scores_by_ball, up_to_ball }
 import ./svg { Block, Font, Point, Rect }
 import ./theme { Side, chart_width }
@@ -165,9 +166,7 @@ fn caption(swing: Swing, letter: Str, team: Str) -> List<Html> {
     }),
     svg.text(14, 55, swing.rate_change(), Font { size: 14, color: theme.ink }),
     svg.text(14, 73, swing.play()),
-    svg.text(14, 91, "Swing to {svg.fitted(team, 13, caption_width - 90)}", Font {
-      color: side.color,
-    }),
+    svg.text(14, 91, "Swing to {team}", Font { color: side.color }),
   ]
 }
 
@@ -179,7 +178,12 @@ pub fn captions(swings: [Swing], first_team: Str, chasing_team: Str) -> Block {
 
   var shapes = List<Html>()
   for at, swing in swings {
-    team = if swing.favors() is :first { first_team } else { chasing_team }
+    (favored, other) = match swing.favors() {
+      :first => (first_team, chasing_team)
+      :chase => (chasing_team, first_team)
+    }
+
+    team = names.fitted(favored, other, 13, caption_width - 90)
     shapes.push(svg.moved(at * (caption_width + caption_gap), 0, caption(swing, letters[at], team)))
   }
 

@@ -1,5 +1,6 @@
 // What the charts have in common: scales, grids, headings and columns.
 import markup
+import ./names
 import ./svg { Block, Font, Point, Rect }
 import ./theme { chart_width, second_column }
 
@@ -69,8 +70,8 @@ pub fn titled(title: Str, legend: [Key], body: Block) -> Block {
 }
 
 // Puts a team's name above its part of a chart.
-pub fn under_team(team: Str, color: Str, body: Block) -> Block {
-  name = svg.fitted(team, 15, theme.column_width - 40)
+pub fn under_team(team: Str, opponent: Str, color: Str, body: Block) -> Block {
+  name = names.fitted(team, opponent, 15, theme.column_width - 40)
   label = svg.text(0, 13, name, Font { size: 15, color, is_bold: true })
   svg.stacked([Block { height: 16, shapes: [label] }, body], 8)
 }

@@ -5,6 +5,7 @@ import ./chart { Key, Scale, gutter }
 import ./deliveries { Score, balls_per_over, falls_of }
 import ./game { Game, Innings }
 import ./markers { Pin }
+import ./names
 import ./required_rate { Rate }
 import ./svg { Block, Font, Point }
 import ./theme { Side, chart_width }
@@ -114,7 +115,8 @@ pub fn draw(game: Game) -> Block {
   var pins = List<Pin>(), legend = List<Key>()
   for (innings, side) in game.sides() {
     shapes.push(plot.score_line(innings, side))
-    legend.push(Key { words: svg.fitted(innings.team, 13, 300), color: side.color })
+    words = names.fitted(innings.team, game.opponent_of(innings.team), 13, 300)
+    legend.push(Key { words, color: side.color })
     for fall in falls_of(innings.deliveries) {
       pins.push(Pin { point: plot.point(fall.score), fall, side })
     }

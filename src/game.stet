@@ -35,6 +35,11 @@ pub fn Game.sides(self) -> List<(Innings, Side)> {
   sides
 }
 
+// The other team's name, which is blank until the chase begins.
+pub fn Game.opponent_of(self, team: Str) -> Str {
+  if team == @first.team { @chase?.team else "" } else { @first.team }
+}
+
 // A chase can follow an innings that was closed early.
 pub fn Game.has_target(self) -> Bool {
   @chase is not none or @format.ending(@first.score(), none) is not none

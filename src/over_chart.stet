@@ -94,7 +94,8 @@ pub fn draw(game: Game) -> Block {
   var parts = List<Block>()
   for at, (innings, side) in game.sides() {
     drop = if has_columns { tallest - plots[at].height } else { 0 }
-    parts.push(chart.under_team(innings.team, side.color, svg.lowered(plots[at], drop)))
+    level = svg.lowered(plots[at], drop)
+    parts.push(chart.under_team(innings.team, game.opponent_of(innings.team), side.color, level))
   }
 
   body = if has_columns { chart.side_by_side(parts) } else { svg.stacked(parts, 16) }

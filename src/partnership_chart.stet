@@ -4,6 +4,7 @@ import ./chart { Scale }
 import ./deliveries { falls_of }
 import ./game { Game, Innings }
 import ./markers
+import ./names
 import ./partnerships { Partnership, partnerships_of }
 import ./svg { Block, Font, Point, Rect }
 import ./theme { Side, column_width }
@@ -19,8 +20,9 @@ data Part { words: Text, runs: Int, color: Text }
 
 fn parts_of(pair: Partnership, side: Side) -> List<Part> {
   var parts = List<Part>()
-  for (share, color) in [(pair.first, side.color), (pair.second, side.partner_color)] {
-    words = "{svg.fitted(share.name, 13, name_room)} {share.runs}"
+  batters = [(pair.first, pair.second, side.color), (pair.second, pair.first, side.partner_color)]
+  for (share, partner, color) in batters {
+    words = "{names.fitted(share.name, partner.name, 13, name_room)} {share.runs}"
     parts.push(Part { words, runs: share.runs, color })
   }
 
@@ -56,7 +58,7 @@ fn bar(pair: Partnership, side: Side, scale: Scale) -> Html {
   svg.group("partnership", title, shapes)
 }
 
-fn rows(innings: Innings, side: Side, scale: Scale) -> Block {
+fn rows(game: Game, innings: Innings, side: Side, scale: Scale) -> Block {
   falls = falls_of(innings.deliveries)
   var blocks = List<Block>(), wickets = 0
   for pair in partnerships_of(innings.deliveries) {
@@ -71,7 +73,7 @@ fn rows(innings: Innings, side: Side, scale: Scale) -> Block {
     blocks.push(Block { height: row_height, shapes })
   }
 
-  chart.under_team(innings.team, side.color, svg.stacked(blocks, 0))
+  chart.under_team(innings.team, game.opponent_of(innings.team), side.color, svg.stacked(blocks, 0))
 }
 
 pub fn draw(game: Game) -> Block {
@@ -82,7 +84,7 @@ pub fn draw(game: Game) -> Block {
   }
 
   scale = Scale { top, step: top, length: bar_room }
-  columns = game.sides().map(((innings, side)) => rows(innings, side, scale))
+  columns = game.sides().map(((innings, side)) => rows(game, innings, side, scale))
   legend = [chart.Key { words: "Runs (balls), * unbroken" }, chart.extras_key, chart.wicket_key]
   chart.titled("Partnerships", legend, chart.side_by_side(columns))
 }

@@ -2,14 +2,17 @@
 import markup
 import ./deliveries { overs_text }
 import ./game { Game, Innings }
+import ./names
 import ./svg { Block, Font, Rect }
 import ./theme { Side, chart_width, column_width, second_column }
 
-fn team_score(innings: Innings, side: Side, overs: Int) -> List<Html> {
+fn team_score(game: Game, innings: Innings, side: Side) -> List<Html> {
   score = innings.score()
   total = "{score.runs}/{score.wickets}"
   total_font = Font { size: 48, color: side.color, anchor: :end, is_bold: true }
-  team = svg.fitted(innings.team, 24, column_width - 40 - svg.text_width(total, total_font.size))
+  room = column_width - 40 - svg.text_width(total, total_font.size)
+  team = names.fitted(innings.team, game.opponent_of(innings.team), 24, room)
+  overs = game.format.overs
   details =
     "{overs_text(score.balls)} of {overs.with_noun("over")} · {score.extras.with_noun("extra")}"
   [
@@ -22,13 +25,14 @@ fn team_score(innings: Innings, side: Side, overs: Int) -> List<Html> {
 
 pub fn draw(game: Game) -> Block {
   font = Font { size: 30, color: theme.ink, anchor: :middle, is_bold: true }
-  headline = game.headline(team => svg.fitted(team, font.size, chart_width / 2))
+  headline =
+    game.headline(team => names.fitted(team, game.opponent_of(team), font.size, chart_width / 2))
   var shapes: List<Html> = [
     svg.text(chart_width / 2, 26, headline, font),
-    svg.moved(0, 54, team_score(game.first, :first, game.format.overs)),
+    svg.moved(0, 54, team_score(game, game.first, :first)),
   ]
   if game.chase is some(chase) {
-    shapes.push(svg.moved(second_column, 54, team_score(chase, :chase, game.format.overs)))
+    shapes.push(svg.moved(second_column, 54, team_score(game, chase, :chase)))
   }
 
   Block { height: 108, shapes }

@@ -113,16 +113,3 @@ fn char_width(c: Char) -> Int {
 pub fn text_width(words: Str, size: Int) -> Int {
   (words.char_list().sum(c => char_width(c)) * size).ceil_div(100)
 }
-
-// Cuts a name short, with an ellipsis, if it's wider than `room`.
-pub fn fitted(name: Str, size: Int, room: Int) -> Text {
-  if text_width(name, size) <= room { return name }
-  var kept = "", width = text_width("…", 100)
-  for grapheme in unicode.graphemes(name) {
-    width += text_width(grapheme, 100)
-    if width * size > room * 100 { break }
-    kept.add(grapheme)
-  }
-
-  "{kept.trim_end()}…"
-}
