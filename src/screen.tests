@@ -49,3 +49,9 @@ test "two teams, or two partners, are told apart wherever they're named" (
   expect told.size >= 15 and told.size == swapped.size
   for at, piece in told { expect piece != swapped[at] }
 }
+
+test "a pair with Urdu names keeps its runs beside them" {
+  picture = draw(match_between("بابر", "رضوان"), [:partnerships])
+  expect picture.contains(">\u{2068}بابر\u{2069} 12<")
+  expect picture.contains(">\u{2068}رضوان\u{2069} 0<")
+}
