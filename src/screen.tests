@@ -55,3 +55,26 @@ test "a pair with Urdu names keeps its runs beside them" {
   expect picture.contains(">\u{2068}بابر\u{2069} 12<")
   expect picture.contains(">\u{2068}رضوان\u{2069} 0<")
 }
+
+// These are letters of right-to-left scripts, and controls that can turn the text after them.
+const turners: List<Char> =
+  "بשދ\u{fb56}\u{fe91}\u{10d00}\u{1e900}\u{200f}\u{202b}\u{202e}".char_list()
+
+const bystanders: List<Char> = "a .)\u{202c}\u{2066}\u{2067}\u{2068}\u{2069}".char_list()
+
+test "no name can turn the words and figures around it" (picks: List<u8>, is_long: Bool) {
+  alphabet = turners + bystanders
+  letters = picks.map(pick => "{alphabet[pick % alphabet.size]}").join("")
+  name = letters.repeat(if is_long { 30 } else { 1 })
+  var game = match_between("Q{name}a", "{name}b")
+  game.first.deliveries[0].dismissed = game.first.team
+
+  // Direction stays inside an isolate, which U+2066 to U+2068 open and U+2069 closes.
+  var depth = 0
+  for c in draw(game, Chart.all).chars {
+    if c is '\u{2066}'..='\u{2068}' { depth += 1 }
+    if c is '\u{2069}' { depth = max(depth - 1, 0) }
+    if turners.has(c) { expect depth > 0 }
+    if c is '0'..='9' | '<' { expect depth == 0 }
+  }
+}
