@@ -49,6 +49,8 @@
 - A long name is cut short with an ellipsis. If what's left could be the other team, or the batter's
   partner, it's cut in the middle, and keeps the word that differs. Two batters who aren't in the
   same partnership may still look alike, and a bar's tooltip has their whole names.
+- A right-to-left name is wrapped in Unicode's isolate marks, so that the figures beside it stay in
+  place. The renderer has to know those marks.
 - A bar that's too narrow for its number has none.
 - `--out` can't be a log, which is any file that begins with a log's header, or a file that can't be
   read to find out. Any other file is replaced.

@@ -3,6 +3,7 @@ import markup
 import ./annotations
 import ./chart { Key, Scale, gutter }
 import ./deliveries { Score, balls_per_over, falls_of }
+import ./direction { isolated }
 import ./game { Game, Innings }
 import ./markers { Pin }
 import ./names
@@ -35,7 +36,7 @@ fn Plot.score_line(self, innings: Innings, side: Side) -> Html {
     points.push(@point(score))
   }
 
-  svg.group("score", "{innings.team}: {score.runs}/{score.wickets}", [
+  svg.group("score", "{isolated(innings.team)}: {score.runs}/{score.wickets}", [
     svg.polyline(points, side.color, 3),
     svg.circle(@point(score), 3, side.color, side.color),
   ])

@@ -1,4 +1,5 @@
 // What happened on one delivery, and the score that a run of deliveries adds up to.
+import ./direction { isolated }
 
 pub const balls_per_over = 6
 
@@ -102,4 +103,4 @@ pub fn falls_of(deliveries: [Delivery]) -> List<Fall> {
   falls
 }
 
-pub fn Fall.label(self) -> Text { "{@batter} out, {@score.runs}/{@score.wickets}" }
+pub fn Fall.label(self) -> Text { "{isolated(@batter)} out, {@score.runs}/{@score.wickets}" }

@@ -1,5 +1,6 @@
 // Fits the name of a team or a batter into the room that there is for it.
 import unicode
+import ./direction { isolated }
 import ./svg { text_width }
 
 // Returns as much of the start of `words` as leaves room for an ellipsis.
@@ -39,9 +40,9 @@ fn from_difference(name: Str, rival: Str, size: Int, room: Int) -> Text {
 // `rival`, who is the other team or the batter's partner, it's cut in the middle instead.
 pub fn fitted(name: Str, rival: Str, size: Int, room: Int) -> Text {
   if text_width(name, size) <= room or not rival.starts_with(beginning(name, size, room)) {
-    return cut_short(name, size, room)
+    return isolated(cut_short(name, size, room))
   }
 
   ending = cut_short(from_difference(name, rival, size, room / 4), size, room * 2 / 3)
-  "{beginning(name, size, room - text_width(ending, size))}…{ending}"
+  isolated("{beginning(name, size, room - text_width(ending, size))}…{ending}")
 }

@@ -2,6 +2,7 @@
 import markup
 import ./chart { Scale }
 import ./deliveries { falls_of }
+import ./direction { isolated }
 import ./game { Game, Innings }
 import ./markers
 import ./names
@@ -54,7 +55,7 @@ fn bar(pair: Partnership, side: Side, scale: Scale) -> Html {
   total_font = Font { size: 17, color: theme.ink, anchor: :end, is_bold: true }
   shapes.push(svg.text(column_width - 46, 32, total, total_font))
   shapes.push(svg.text(column_width - 40, 31, "({pair.balls})"))
-  title = "{pair.first.name} and {pair.second.name}: {runs.with_noun("run")}"
+  title = "{isolated(pair.first.name)} and {isolated(pair.second.name)}: {runs.with_noun("run")}"
   svg.group("partnership", title, shapes)
 }
 

@@ -1,5 +1,6 @@
 // Lays out the results screen, as a column of cards.
 import ./chase_chart
+import ./direction { isolated }
 import ./game { Game }
 import ./over_chart
 import ./partnership_chart
@@ -36,5 +37,6 @@ pub fn draw(game: Game, charts: [Chart]) -> Text {
     shapes: [svg.moved(margin, margin, cards.shapes)],
   }
 
-  svg.document(game.headline(team => team), chart_width + 2 * (padding + margin), page)
+  title = game.headline(team => isolated(team))
+  svg.document(title, chart_width + 2 * (padding + margin), page)
 }
