@@ -29,6 +29,19 @@ test "a collapse and a recovery are told in order of play" {
   expect recovery.contains(">−8.25<") and recovery.contains(">Swing to Foxes<")
 }
 
+test "the ball that leaves a chase all out is no swing to it" {
+  // They need 3 from 2 balls, and the last batter is run out going for the third.
+  run_out = Delivery { ..wicket(), runs: 2 }
+  story = story_of(Game {
+    format: Format { overs: 1, wickets: 1 },
+    first: Innings { team: "Owls", deliveries: [hit(2)] },
+    chase: Innings { team: "Foxes", deliveries: List.filled(4, hit(0)) + [run_out] },
+  })
+
+  expect story.swings.map(swing => swing.rate_change()) == ["Required rate rose from 3.00 to 9.00"]
+  expect story.rates[5] is none
+}
+
 test "the letters of narrow bands at the edge stay apart and inside the chart" {
   swings = [0, 1, 2].map(from => {
     Swing { stretch: Stretch { from, to: from + 1 }, before: 1, after: 2, runs: 0, wickets: 0 }
