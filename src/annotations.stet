@@ -1,7 +1,7 @@
 // What the chase chart says about each turning point: a lettered band, and a caption below.
 import markup
 import ./deliveries { Delivery, Score, balls_per_over, dismissals, legal_balls, total_runs }
-import ./game { Game }
+import ./game { Game, is_open }
 import ./names
 import ./required_rate { Rate, is_rate_for, rate_text, required_rates, scores_by_ball, up_to_ball }
 import ./svg { Block, Font, Point, Rect }
@@ -49,6 +49,15 @@ pub fn story_of(game: Game) -> Story {
   claim match game.chase {
     some(chase) => are_rates_of(result.rates, game, chase.deliveries)
     none => result.rates.is_empty() and result.swings.is_empty()
+  }
+
+  // No rate is shown, and so no swing is told, once the match is over.
+  claim if game.chase is some(chase) {
+    every ball, rate in result.rates {
+      if rate is not none {
+        is_open(game.format, [game.first], up_to_ball(ball, chase.deliveries))
+      }
+    }
   }
 
   // The swings that are told are the ones that were picked from those rates.

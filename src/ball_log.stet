@@ -4,7 +4,7 @@ import unicode
 import ./deliveries {
   Call, Delivery, Runs, Score, dismissals, is_score_of, legal_balls, total_runs,
 }
-import ./game { Ending, Format, Game, Innings }
+import ./game { Ending, Format, Game, Innings, is_open }
 
 const columns: List<Text> = [
   "team", "striker", "non_striker", "runs", "extras", "call", "dismissed",
@@ -88,13 +88,6 @@ fn read_delivery(row: csv.Reader) -> Delivery {
 
   if contradiction(delivery) is some(problem) { fail problem }
   delivery
-}
-
-// Another delivery can follow these. `earlier` has the first innings if this is the chase.
-spec fn is_open(format: Format, earlier: [Innings], deliveries: [Delivery]) -> Bool {
-  legal_balls(deliveries) < 6 * format.overs
-    and dismissals(deliveries) < format.wickets
-    and every first in earlier { total_runs(deliveries) <= total_runs(first.deliveries) }
 }
 
 // The innings has begun, and was still open when its last delivery was bowled.

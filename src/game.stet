@@ -27,6 +27,13 @@ pub data Innings { team: Text, deliveries: List<Delivery> = [] }
 
 pub fn Innings.score(self) -> Score { score_of(@deliveries) }
 
+// Another delivery can follow these. `earlier` has the first innings if this is the chase.
+pub spec fn is_open(format: Format, earlier: [Innings], deliveries: [Delivery]) -> Bool {
+  legal_balls(deliveries) < 6 * format.overs
+    and dismissals(deliveries) < format.wickets
+    and every first in earlier { total_runs(deliveries) <= total_runs(first.deliveries) }
+}
+
 pub data Game { format: Format, first: Innings, chase: Innings? = none }
 
 pub fn Game.sides(self) -> List<(Innings, Side)> {
