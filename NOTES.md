@@ -8,8 +8,8 @@
   is bowled out. It's an option, with 20 overs as the default.
 - **What counts as a swing?** Taken literally, the biggest swing in any lost chase is on its last
   balls, as the rate runs off to 100 or more. So a stretch has to begin and end with the chase
-  alive: runs still needed, and no more than six for each ball left. A chase that never comes that
-  close has no turning points.
+  alive: a wicket in hand, runs still needed, and no more than six for each ball left. A chase that
+  never comes that close has no turning points.
 - **Should late swings count for less?** The rate moves most when few balls are left, so in a close
   finish all three turning points can be in the last overs, ahead of an earlier collapse. The spec
   asks for the biggest swings, so they aren't weighted.
@@ -43,7 +43,8 @@
 - A wicket on the winning delivery is drawn, but doesn't narrow the margin.
 - Swings are compared by the rates as they're shown, to two decimal places. Of equal swings, the one
   that ends first is picked, and then the shortest.
-- The winning ball is in no turning point, since no rate is required after it.
+- The ball that ends the match is in no turning point, since no rate is required after it. That goes
+  for a last wicket as well as for the winning run.
 - Turning points are lettered in order of play.
 - A marker that would touch another rises on a stem, and the chart grows if it needs the room.
 - A long name is cut short with an ellipsis. If what's left could be the other team, or the batter's

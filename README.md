@@ -51,7 +51,7 @@ These are proved of the numbers and positions that the charts are drawn from, fo
   or the required rate.
 - **Falls of wicket.** Each dismissal has its own, in order, with the right batter, over and score.
 - **The required rate,** at the start and after each legal ball, is the one that the deliveries
-  give, to the nearest hundredth.
+  give, to the nearest hundredth. There's none above 36 an over, or once the match is over.
 - **Turning points.** The swings that go to be annotated are the ones that were picked from those
   rates, in order of play, with the right rates, runs and wickets. No ball is in two, and each is
   the biggest that the earlier picks leave. Which of two equal swings is picked is only tested.

@@ -29,7 +29,12 @@ pub data Story { rates: List<Rate?> = [], swings: List<Swing> = [] }
 spec fn are_rates_of(rates: [Rate?], game: Game, chase: [Delivery]) -> Bool {
   target = total_runs(game.first.deliveries) + 1
   rates.size == legal_balls(chase) + 1 and every ball, rate in rates {
-    is_rate_for(rate, target - total_runs(up_to_ball(ball, chase)), 6 * game.format.overs - ball)
+    so_far = up_to_ball(ball, chase)
+    if dismissals(so_far) < game.format.wickets {
+      is_rate_for(rate, target - total_runs(so_far), 6 * game.format.overs - ball)
+    } else {
+      rate is none
+    }
   }
 }
 
@@ -85,7 +90,7 @@ pub fn story_of(game: Game) -> Story {
 
   chase = game.chase else return Story {}
   scores = scores_by_ball(chase.deliveries)
-  rates = required_rates(scores, game.target(), game.format.balls())
+  rates = required_rates(scores, game.target(), game.format)
   stretches = turning_points(rates, longest_stretch(game.format))
 
   // The picks don't overlap and none is empty, so sorting by their starts puts them end to end.

@@ -1,5 +1,6 @@
 // The rate that a chase needs, after each of its legal balls.
 import ./deliveries { Delivery, Score, balls_per_over, is_score_of, legal_balls }
+import ./game { Format }
 
 // Runs per over, in hundredths. A six from every ball is 36 an over.
 pub type Rate = Int where 0 <= it <= 3600
@@ -48,6 +49,10 @@ pub fn scores_by_ball(deliveries: [Delivery]) -> List<Score> {
   scores
 }
 
-pub fn required_rates(scores: [Score], target: Int, total_balls: Int) -> List<Rate?> {
-  scores.map(score => required_rate(target - score.runs, total_balls - score.balls))
+// No rate is required of an innings that has ended.
+pub fn required_rates(scores: [Score], target: Int, format: Format) -> List<Rate?> {
+  scores.map(score => match format.ending(score, target) {
+    none => required_rate(target - score.runs, format.balls() - score.balls)
+    some(_) => none
+  })
 }

@@ -10,5 +10,5 @@ expect rate_text(905) == "9.05"
 
 test "a wide lowers the rate without using a ball" {
   scores = scores_by_ball([hit(0), extra(:wide, 2), hit(2), extra(:wide)])
-  expect required_rates(scores, 12, 6) == [some(1200), some(1440), some(1200)]
+  expect required_rates(scores, 12, Format { overs: 1 }) == [some(1200), some(1440), some(1200)]
 }

@@ -147,7 +147,7 @@ def required_rates(match):
     rates = {}
     for score in scores_by_ball(match.chase) if match.chase else []:
         needed, left = total(match.first) + 1 - score.runs, 6 * match.overs - score.balls
-        if 0 < needed <= 6 * left:
+        if 0 < needed <= 6 * left and score.wickets < match.wickets:
             rates[score.balls] = math.floor(Fraction(600 * needed, left) + Fraction(1, 2))
     return rates
 
