@@ -31,3 +31,8 @@ test "the rate's line breaks while the chase is out of reach" {
   expect shapes.text().contains("points='44,398 54,370'")
   expect shapes.text().contains("points='74,370 84,426'")
 }
+
+test "a rate with no neighbor in reach is drawn as a dot" {
+  plot = Plot { balls: Scale { top: 6, step: 6, length: 60 }, runs: chart.scale_for(1, 1, 1) }
+  expect plot.rate_line([2000, 3000, none, 3000]).text().contains("<circle cx='74' cy='370'")
+}
