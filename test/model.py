@@ -67,6 +67,7 @@ ODD_MATCHES = {
     "a last wicket on the winning ball": written([SIX], [BOWLED, SIX, STUMPED_OFF_WIDE], 2, 2),
     "wickets at the top right": written([SIX] * 5 + [STUMPED_OFF_WIDE] * 9 + [(1, 0, "", "Bea")], [], 1, 10),
     "a chase that comes back into reach": written([SIX] * 5, [DOT, WIDE, DOT, (6, 5, "no-ball", ""), SIX, SIX], 1, 10),
+    "a swing that's under a pixel wide": written([SIX] * 1199 + [(5, 0, "", "")], [SIX] * 4 + [(6, 20, "no-ball", ""), SIX], 200, 10),
     "the highest scores": written([(999, 999, "penalty", "Ann")] * 6, [(999, 999, "no-ball", "Bea")] * 7, 1, 10),
     "the most overs": written([SIX] * 99 + [BOWLED], [SIX] * 40 + [BOWLED] + [DOT] * 30, 1000, 10),
 }

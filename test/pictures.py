@@ -7,7 +7,9 @@ from fractions import Fraction
 
 import model
 from model import TEAMS, batted, counted, total
-from reading import bounds, box, center, draw, ends, grids, groups, is_nearest_pixel, key_color, shapes, tag, words
+from reading import (
+    bounds, box, center, draw, ends, grids, groups, is_nearest_pixel, is_painted, key_color, shapes, tag, words,
+)
 
 COLORS = ["#45b5f5", "#ffb627"]  # Each team has its color on every card.
 
@@ -246,6 +248,13 @@ def check_scoreboard(picture, match):
     assert [text.get("fill") for text in shapes(picture, "text")[3::3]] == COLORS[:len(batted(match))]
 
 
+def check_outlines(picture):
+    """Every line, band and marker is one that a viewer paints. Only a bar, which has no outline, can be empty."""
+    for shape in picture.iter():
+        if shape.get("stroke"):
+            assert is_painted(shape), f"a {tag(shape)} can't be seen"
+
+
 def check_match(match):
     first, chase = match.first, match.chase
     check_scoreboard(draw(match, "--chart", "score"), match)
@@ -257,6 +266,7 @@ def check_match(match):
     labels = model.wicket_labels(first) + model.wicket_labels(chase)
     for picture in pictures.values():
         check_markers(picture, labels)
+        check_outlines(picture)
     check_markers(draw(match), 3 * labels)  # This is the whole screen.
     check_chase_markers(pictures["chase"], match)
     check_over_markers(pictures["overs"], match)

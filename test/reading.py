@@ -85,6 +85,15 @@ def bounds(shape):
     return min(xs), min(ys), max(xs), max(ys)
 
 
+def is_painted(shape):
+    """SVG paints nothing, not even an outline, for a box with no area or a path of one point."""
+    if tag(shape) == "rect":
+        return shape.get("width") > 0 and shape.get("height") > 0
+    if tag(shape) == "circle":
+        return shape.get("r") > 0
+    return tag(shape) == "line" or len(shape.get("points")) >= 2
+
+
 def is_nearest_pixel(drawn, exact):
     return abs(drawn - exact) <= Fraction(1, 2)
 
