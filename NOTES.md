@@ -45,6 +45,7 @@
   that ends first is picked, and then the shortest.
 - The ball that ends the match is in no turning point, since no rate is required after it. That goes
   for a last wicket as well as for the winning run.
+- The rate's line breaks while the chase is out of reach, and a rate that's left alone is a dot.
 - Turning points are lettered in order of play.
 - A marker that would touch another rises on a stem, and the chart grows if it needs the room.
 - A long name is cut short with an ellipsis. If what's left could be the other team, or the batter's

@@ -39,9 +39,12 @@ pub fn rect(area: Rect, color: Str, radius: Int = 0) -> Html {
   "<rect x='{area.x}' y='{area.y}' width='{area.width}' height='{area.height}' rx='{radius}' fill='{color}'/>\n"
 }
 
-// A see-through rectangle, with an edge that shows even when it's very narrow.
+// A see-through rectangle. It's a polygon, whose edge shows even with no width, as a rect's
+// doesn't.
 pub fn tint(area: Rect, color: Str) -> Html {
-  "<rect x='{area.x}' y='{area.y}' width='{area.width}' height='{area.height}' fill='{color}' fill-opacity='0.14' stroke='{color}' stroke-opacity='0.4'/>\n"
+  (right, bottom) = (area.x + area.width, area.y + area.height)
+  corners = "{area.x},{area.y} {right},{area.y} {right},{bottom} {area.x},{bottom}"
+  "<polygon points='{corners}' fill='{color}' fill-opacity='0.14' stroke='{color}' stroke-opacity='0.4'/>\n"
 }
 
 pub fn line(from: Point, to: Point, color: Str) -> Html {
@@ -52,7 +55,10 @@ pub fn dashed_line(from: Point, to: Point, color: Str) -> Html {
   "<line x1='{from.x}' y1='{from.y}' x2='{to.x}' y2='{to.y}' stroke='{color}' stroke-dasharray='6 5'/>\n"
 }
 
+// A single point is drawn as a dot, since a viewer paints no line for it.
 pub fn polyline(points: [Point], color: Str, width: Int) -> Html {
+  if points is [only] { return circle(only, width, color, color) }
+
   route = points.map(point => "{point.x},{point.y}").join(" ")
   "<polyline points='{route}' fill='none' stroke='{color}' stroke-width='{width}' stroke-linejoin='round' stroke-linecap='round'/>\n"
 }

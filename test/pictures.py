@@ -188,15 +188,15 @@ def check_rate_line(picture, match):
     """The line goes through the rate after each ball, and breaks while the chase is out of reach."""
     rates = model.required_rates(match)
     pieces = [list(balls) for is_known, balls in itertools.groupby(range(6 * match.overs), rates.__contains__) if is_known]
-    score_lines = [group[1] for group in groups(picture, "score")]
-    lines = [line for line in shapes(picture, "polyline") if line not in score_lines]
+    others = [shape for group in groups(picture, "score") + groups(picture, "wicket") for shape in group]
+    lines = [shape for shape in picture.iter() if tag(shape) in ("polyline", "circle") and shape not in others]
     assert len(lines) == len(pieces)
 
     plots = grids(picture)
     assert len(plots) == (2 if rates else 1)
     for line, piece in zip(lines, pieces):
         expected = [(plots[0].x(ball, 6 * match.overs), plots[1].y(Fraction(rates[ball], 100))) for ball in piece]
-        check_line(line.get("points"), expected)
+        check_line([center(line)] if len(piece) == 1 else line.get("points"), expected)
 
 
 def check_turning_points(picture, match):
@@ -207,7 +207,8 @@ def check_turning_points(picture, match):
 
     captions, band_edge, badge_edge = [], 0, 0
     for (_, band, badge, label), letter, (first, last, before, after) in zip(bands, "ABC", picks):
-        left, top, right, bottom = box(band)
+        left, top, right, bottom = bounds(band)
+        assert band.get("points") == [(left, top), (right, top), (right, bottom), (left, bottom)]
         assert is_nearest_pixel(left, plots[0].x(first - 1, 6 * match.overs))
         assert is_nearest_pixel(right, plots[0].x(last, 6 * match.overs))
         assert top <= plots[0].top and bottom >= plots[1].bottom
