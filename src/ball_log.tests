@@ -20,6 +20,15 @@ test "columns come in any order, and spaces, case and other columns don't matter
     == Innings { team: "Owls, the", deliveries: [extra(:no_ball)] }
 }
 
+test "spaces don't matter around quotes or in the header, and other columns may share a name" {
+  text = each(
+    header + "Owls, \"Ann\" ,Bea,4,0,,",
+    header.replace("runs", "runs\u{a0}") + "Owls,Ann,Bea,4,0,,",
+    "note,Note," + header + "dropped,wet,Owls,Ann,Bea,4,0,,",
+  )
+  expect read_game(text, Format {}).first == Innings { team: "Owls", deliveries: [hit(4)] }
+}
+
 test "each call is read as itself" {
   calls: List<(Text, Call)> = [
     ("wide", :wide),
