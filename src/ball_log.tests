@@ -29,6 +29,38 @@ test "spaces don't matter around quotes or in the header, and other columns may 
   expect read_game(text, Format {}).first == Innings { team: "Owls", deliveries: [hit(4)] }
 }
 
+// Sets a cell among spaces, and perhaps in quotes.
+fn padded(words: Str, style: u8) -> Text {
+  (inner, outer) = (["", " ", "\t", "\u{a0}"][style % 4], ["", " ", " \t"][style / 4 % 3])
+  if style / 12 % 2 == 0 { "{inner}{words}{inner}" } else { "{outer}\"{inner}{words}\"{outer}" }
+}
+
+test "a log reads the same however it's laid out" (
+  styles: [u8; 5],
+  spares: List<u8>,
+  swaps: List<(u8, u8)>,
+) {
+  rows = "Owls,Ann,Bea,4,1,no-ball,\nFoxes,Cat,Di,1,0,,Di\n"
+  var text = ""
+  for line in (header + rows).lines() {
+    var cells = line.split(',').map(words => "{words}")
+    for spare in spares { cells.push(["note", "Note", "", "bowler"][spare % 4]) }
+    for (a, b) in swaps { cells.swap(a % cells.size, b % cells.size) }
+    for at, edit words in cells { words = padded(words, styles[(text.size + at) % 5]) }
+    text.add(cells.join(",") + "\n")
+  }
+
+  expect read_game(text, Format {}) == read_game(header + rows, Format {})
+}
+
+test "a column that matters can't be there twice" {
+  twice = each(columns).upper_ascii()
+  expect read_game("{twice},{header}", Format {}) fails BadLog {
+    line: 1,
+    problem: :bad_csv(:duplicate_column),
+  }
+}
+
 test "each call is read as itself" {
   calls: List<(Text, Call)> = [
     ("wide", :wide),
@@ -49,6 +81,7 @@ fn refusal(rows: Str) -> (Int, Problem)? {
 
 expect refusal("") == (1, :no_deliveries)
 expect refusal("Owls,Ann,Bea,1") == (2, :bad_csv(:wrong_cell_count))
+expect refusal("Owls,Ann,Bea,1,0,,,") == (2, :bad_csv(:wrong_cell_count))
 expect refusal(",Ann,Bea,1,0,,") == (2, :blank("team"))
 expect refusal("Owls,Ann, ,1,0,,") == (2, :blank("non_striker"))
 expect refusal("Owls,Ann,Bea,-1,0,,") == (2, :bad_number("runs"))
