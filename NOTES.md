@@ -32,8 +32,8 @@
 - A delivery is refused once its innings is out of overs or wickets, or has reached its target.
 - A row is refused if it has extras without a call, a call without extras, runs off the bat from a
   wide, a bye or a leg-bye, or the same name for both batters.
-- The log's columns can be in any order, and others are ignored. Case matters only in names, and
-  spaces around a cell are dropped.
+- The log's columns can be in any order, and others are ignored. One of its own can't be there
+  twice. Case matters only in names, and spaces around a cell are dropped.
 - A delivery has one call and at most one dismissal. A no-ball with byes is a `no-ball`, and penalty
   runs are written on a delivery.
 - A wide or a no-ball belongs with the next legal ball, so one after a sixth ball begins a new over.

@@ -47,17 +47,20 @@ pub fn Problem.message(self) -> Text {
 
 pub data BadLog { line: Int, problem: Problem }
 
-fn cell(row: csv.Reader, column: Str) -> Str {
-  unicode.trim(row.get(column) else panic("the header has every column"))
+data Row { headings: [Text], cells: [Text] }
+
+fn cell(row: Row, column: Str) -> Str {
+  at = row.headings.find_where(name => name == column) else panic("the header has every column")
+  unicode.trim(row.cells[at])
 }
 
-fn read_name(row: csv.Reader, column: Str) -> Text {
+fn read_name(row: Row, column: Str) -> Text {
   name = cell(row, column)
   if name.is_empty() { fail Problem.blank(column) }
   name
 }
 
-fn read_runs(row: csv.Reader, column: Str) -> Runs {
+fn read_runs(row: Row, column: Str) -> Runs {
   digits = cell(row, column)
   if digits.is_empty() { return 0 }
   number = digits.parse_digits(10) else fail Problem.bad_number(column)
@@ -74,7 +77,7 @@ fn contradiction(delivery: Delivery) -> Problem? {
   if name == delivery.striker or name == delivery.non_striker { none } else { :not_batting }
 }
 
-fn read_delivery(row: csv.Reader) -> Delivery {
+fn read_delivery(row: Row) -> Delivery {
   word = cell(row, "call").lower_ascii()
   dismissed = cell(row, "dismissed")
   delivery = Delivery {
@@ -139,31 +142,49 @@ fn Scorebook.record(edit self, team: Str, take delivery: Delivery) {
   @innings[@innings.size - 1].deliveries.push(delivery)
 }
 
-// Reads the header, and stops before the first delivery.
-fn read_header(text: Str) -> csv.Reader {
-  if text.is_blank() { fail BadLog { line: 1, problem: :no_deliveries } }
-  var row = csv.named_reader(text, ',')
-  row.rename_columns(name => name.trim().lower_ascii())
+fn without_spaces_around_quotes(text: Str) -> Text {
+  csv.repair(text, ',', csv.Leniency { trim_around_quotes: true })
+}
+
+// csv.named_reader won't do, since it refuses a repeated name even among columns that are ignored.
+fn read_headings(edit reader: csv.Reader) -> List<Text> {
+  if not reader.next() { fail BadLog { line: 1, problem: :no_deliveries } }
+  headings = reader.row.map(name => unicode.trim(name).lower_ascii())
   for name in columns {
-    if not row.names.has(name) {
-      fail BadLog { line: row.line, problem: :missing_column(name) }
+    if not headings.has(name) {
+      fail BadLog { line: reader.line, problem: :missing_column(name) }
     }
   }
 
-  row
+  headings
 }
 
-// Whether this begins as a log does, even if its rows have mistakes.
+// Whether this begins as a log does, even if it has mistakes.
 pub fn has_header(text: Str) -> Bool {
-  _ = read_header(text) catch _ { return false }
+  strict = without_spaces_around_quotes(text)
+  var reader = csv.reader(strict, ',')
+  _ = read_headings(edit reader) catch _ { return false }
   true
 }
 
 fn read_rows(text: Str, format: Format) -> Game {
-  var row = read_header(text), book = Scorebook { format }
-  while row.next() {
+  if text.is_blank() { fail BadLog { line: 1, problem: :no_deliveries } }
+  strict = without_spaces_around_quotes(text)
+  var reader = csv.reader(strict, ',')
+  headings = read_headings(edit reader)
+  if columns.any(column => headings.count(name => name == column) > 1) {
+    fail BadLog { line: reader.line, problem: :bad_csv(:duplicate_column) }
+  }
+
+  var book = Scorebook { format }
+  while reader.next() {
+    if reader.row.size != headings.size {
+      fail BadLog { line: reader.line, problem: :bad_csv(:wrong_cell_count) }
+    }
+
+    row = Row { headings, cells: reader.row }
     book.record(read_name(row, "team"), read_delivery(row)) catch problem {
-      fail BadLog { line: row.line, problem }
+      fail BadLog { line: reader.line, problem }
     }
   }
 
