@@ -5,11 +5,19 @@
 - **What does the game's log look like?** The spec gives no format, so it's CSV. Each row has to
   name its team and both batters, since a pair's contribution can't be labeled without them.
 - **How long is an innings?** The required rate depends on it, and a log can't show it when a side
-  is bowled out. It's an option, with 20 overs as the default.
+  is bowled out. It's an option, with 20 overs as the default. If that's forgotten for a 10-over
+  match, a lost chase is drawn as "need 11 runs from 60 balls", with no warning. Should the
+  option be required?
+- **Should a log that looks mistaken be refused?** These are drawn with no warning. A team that's
+  misspelled on the last row of an unfinished first innings begins a chase, and may even win it. A
+  dismissal whose row is there twice counts as two wickets. Refusing them would rule out a first
+  innings that's closed early, and a game in which a batter can bat again.
 - **What counts as a swing?** Taken literally, the biggest swing in any lost chase is on its last
   balls, as the rate runs off to 100 or more. So a stretch has to begin and end with the chase
   alive: a wicket in hand, runs still needed, and no more than six for each ball left. A chase that
   never comes that close has no turning points.
+- **Is the last wicket a turning point?** It's left out, as the winning run is, since a team that's
+  all out has no required rate. It could have a note of its own.
 - **Should late swings count for less?** The rate moves most when few balls are left, so in a close
   finish all three turning points can be in the last overs, ahead of an earlier collapse. The spec
   asks for the biggest swings, so they aren't weighted.
@@ -22,7 +30,8 @@
 4. No ball is in two turning points.
 5. No bigger swing is passed over for a smaller one, unless it overlaps one that's already chosen.
 6. Every dismissal has its own marker, and nothing hides it.
-7. The screen never names the wrong winner.
+7. The screen never names the wrong winner, and never cuts both teams' names to the same words.
+8. A picture is never saved over a log.
 
 ## Other rules
 

@@ -9,7 +9,7 @@ the score, the chase with its turning points, runs per over and partnerships.
 
 | Option | Meaning |
 |-|-|
-| `-o FILE` | Save the picture, and don't print it. |
+| `-o FILE` | Save the picture, and don't print it. It won't replace a log. |
 | `--overs N` | The most overs in an innings, up to 1,000. **It's 20 unless you say**, and the required rate depends on it. |
 | `--wickets N` | How many wickets end an innings, up to the default of 10. |
 | `--chart NAME` | Draw only `score`, `chase`, `overs` or `partnerships`. Repeat it for several. |
@@ -58,8 +58,8 @@ These are proved of the numbers and positions that the charts are drawn from, fo
 - **Markers** that are placed together, on the chase or on an innings' over bars, never touch, and
   none is lost. Giving each fall its marker, at the right spot, is only tested.
 - **The result.** The winner, a tie and the margin, in runs or in wickets, are right, and a winning
-  headline begins with the winner's name. Its other words, and cutting a long name short, are only
-  tested.
+  headline begins with the winner's name. Its other words are only tested, and so is cutting a long
+  name so that it can't be taken for the other team's.
 - **The end of an innings.** No game that's read goes on past its overs, its wickets or its target,
   and a delivery that could still have been bowled is never refused as too late.
 
@@ -71,4 +71,5 @@ test/pictures.py draws 300 random matches and a few odd ones, and compares what 
 the plain model in test/model.py. It measures the bars, both score lines, the target, the rate's
 line, the shaded bands and the markers to the nearest pixel, against the picture's own axes where
 it has them. It also reads the scoreboard and the captions, and checks that no later shape covers a
-marker. It reads the SVG and doesn't render it, so it can't see how a viewer's fonts fit.
+marker, and that each line and band is one that a viewer would paint. It reads the SVG and doesn't
+render it, so it can't see how a viewer's fonts fit.
