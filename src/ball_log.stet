@@ -2,13 +2,16 @@
 import csv
 import unicode
 import ./deliveries {
-  Call, Delivery, Runs, Score, dismissals, is_score_of, legal_balls, total_runs,
+  Bowling, Call, Delivery, How, Runs, Score, dismissals, is_score_of, legal_balls, total_runs,
 }
 import ./game { Ending, Format, Game, Innings, is_open }
 
 const columns: List<Text> = [
   "team", "striker", "non_striker", "runs", "extras", "call", "dismissed",
 ]
+
+// A log has all of these or none. Unless they're wanted, they're ignored as any other column is.
+const bowling_columns: List<Text> = ["bowler", "how", "fielder"]
 
 pub type Problem =
   | bad_csv(csv.ErrorKind)
@@ -22,6 +25,15 @@ pub type Problem =
   | runs_without_bat
   | same_batter
   | not_batting
+  | unknown_how
+  | dismissal_without_how
+  | how_without_dismissal
+  | fielder_missing
+  | fielder_unwanted
+  | wicket_of_non_striker
+  | wicket_with_runs
+  | wicket_off_no_ball
+  | wicket_off_wide
   | third_innings
   | innings_ended(Ending)
 
@@ -38,6 +50,16 @@ pub fn Problem.message(self) -> Text {
     :runs_without_bat => "a wide, a bye or a leg-bye has no runs off the bat, so put them in extras"
     :same_batter => "the striker and the non-striker have the same name"
     :not_batting => "the dismissed batter is neither the striker nor the non-striker"
+    :unknown_how =>
+      "how has to be bowled, caught, lbw, stumped, hit-wicket, run-out, other or blank"
+    :dismissal_without_how => "a batter is dismissed, but how is blank"
+    :how_without_dismissal => "how is filled in, but no batter is dismissed"
+    :fielder_missing => "caught and stumped need a fielder"
+    :fielder_unwanted => "only a batter who's caught, stumped or run out has a fielder"
+    :wicket_of_non_striker => "a bowler's wicket can't dismiss the non-striker"
+    :wicket_with_runs => "a bowler's wicket can't have runs off the bat"
+    :wicket_off_no_ball => "a bowler's wicket can't come off a no-ball"
+    :wicket_off_wide => "a bowler's wicket off a wide has to be stumped or hit-wicket"
     :third_innings => "this would begin a third innings"
     :innings_ended(:target_reached) => "the chase has already been won"
     :innings_ended(:all_out) => "the team is already all out (see --wickets)"
@@ -60,6 +82,11 @@ fn read_name(row: Row, column: Str) -> Text {
   name
 }
 
+fn read_optional_name(row: Row, column: Str) -> Text? {
+  name = cell(row, column)
+  if name.is_empty() { none } else { name }
+}
+
 fn read_runs(row: Row, column: Str) -> Runs {
   digits = cell(row, column)
   if digits.is_empty() { return 0 }
@@ -77,19 +104,61 @@ fn contradiction(delivery: Delivery) -> Problem? {
   if name == delivery.striker or name == delivery.non_striker { none } else { :not_batting }
 }
 
-fn read_delivery(row: Row) -> Delivery {
+fn read_how(row: Row) -> How? {
+  fielder = read_optional_name(row, "fielder")
+  how: How? = match cell(row, "how").lower_ascii() {
+    "" => none
+    "bowled" => :bowled
+    "caught" => :caught(fielder else fail Problem.fielder_missing)
+    "lbw" => :lbw
+    "stumped" => :stumped(fielder else fail Problem.fielder_missing)
+    "hit-wicket" => :hit_wicket
+    "run-out" => :run_out(fielder)
+    "other" => :other
+    else => fail Problem.unknown_how
+  }
+
+  if fielder is not none and how is not some(:caught(_) | :stumped(_) | :run_out(_)) {
+    fail Problem.fielder_unwanted
+  }
+
+  how
+}
+
+// Returns why `how` can't be what happened on this delivery.
+fn contradiction_of_how(how: How?, delivery: Delivery) -> Problem? {
+  if delivery.dismissed is none {
+    return if how is none { none } else { :how_without_dismissal }
+  }
+
+  way = how else return :dismissal_without_how
+  if not way.is_bowlers_wicket() { return none }
+  if delivery.dismissed != delivery.striker { return :wicket_of_non_striker }
+  if delivery.runs > 0 { return :wicket_with_runs }
+  if delivery.call is :no_ball { return :wicket_off_no_ball }
+  if delivery.call is :wide and way is not :stumped(_) | :hit_wicket { return :wicket_off_wide }
+  none
+}
+
+fn read_bowling(row: Row, delivery: Delivery) -> Bowling {
+  bowling = Bowling { bowler: read_name(row, "bowler"), how: read_how(row) }
+  if contradiction_of_how(bowling.how, delivery) is some(problem) { fail problem }
+  bowling
+}
+
+fn read_delivery(row: Row, has_bowling: Bool) -> Delivery {
   word = cell(row, "call").lower_ascii()
-  dismissed = cell(row, "dismissed")
-  delivery = Delivery {
+  var delivery = Delivery {
     striker: read_name(row, "striker"),
     non_striker: read_name(row, "non_striker"),
     runs: read_runs(row, "runs"),
     extras: read_runs(row, "extras"),
     call: Call.all.first_where(call => call.word == word) else fail Problem.unknown_call,
-    dismissed: if dismissed.is_empty() { none } else { dismissed },
+    dismissed: read_optional_name(row, "dismissed"),
   }
 
   if contradiction(delivery) is some(problem) { fail problem }
+  if has_bowling { delivery.bowling = read_bowling(row, delivery) }
   delivery
 }
 
@@ -167,13 +236,18 @@ pub fn has_header(text: Str) -> Bool {
   true
 }
 
-fn read_rows(text: Str, format: Format) -> Game {
+fn read_rows(text: Str, format: Format, wants_bowling: Bool) -> Game {
   if text.is_blank() { fail BadLog { line: 1, problem: :no_deliveries } }
   strict = without_spaces_around_quotes(text)
   var reader = csv.reader(strict, ',')
   headings = read_headings(edit reader)
-  if columns.any(column => headings.count(name => name == column) > 1) {
-    fail BadLog { line: reader.line, problem: :bad_csv(:duplicate_column) }
+  has_bowling = wants_bowling and bowling_columns.any(column => headings.has(column))
+  for column in if has_bowling { columns + bowling_columns } else { columns } {
+    match headings.count(name => name == column) {
+      0 => fail BadLog { line: reader.line, problem: :missing_column(column) }
+      1 => {}
+      else => fail BadLog { line: reader.line, problem: :bad_csv(:duplicate_column) }
+    }
   }
 
   var book = Scorebook { format }
@@ -183,7 +257,7 @@ fn read_rows(text: Str, format: Format) -> Game {
     }
 
     row = Row { headings, cells: reader.row }
-    book.record(read_name(row, "team"), read_delivery(row)) catch problem {
+    book.record(read_name(row, "team"), read_delivery(row, has_bowling)) catch problem {
       fail BadLog { line: reader.line, problem }
     }
   }
@@ -192,7 +266,7 @@ fn read_rows(text: Str, format: Format) -> Game {
   Game { format, first, chase: book.innings.get(1) }
 }
 
-pub fn read_game(text: Str, format: Format) -> Game {
+pub fn read_game(text: Str, format: Format, wants_bowling: Bool = false) -> Game {
   // No innings goes on past its overs, its wickets or its target.
   claim if succeeds {
     result.format == format
@@ -200,7 +274,7 @@ pub fn read_game(text: Str, format: Format) -> Game {
       and if result.chase is some(chase) { stops_in_time(format, [result.first], chase) }
   }
 
-  read_rows(text, format) catch csv.ParseError(e) {
+  read_rows(text, format, wants_bowling) catch csv.ParseError(e) {
     fail BadLog { line: e.line, problem: :bad_csv(e.kind) }
   }
 }

@@ -129,3 +129,85 @@ test "a log needs its whole header" {
     problem: :missing_column("non_striker"),
   }
 }
+
+const full_header = "team,striker,non_striker,runs,extras,call,dismissed,bowler,how,fielder\n"
+
+fn read_with_bowling(text: Str) -> Game { read_game(text, Format {}, wants_bowling: true) }
+
+test "each way out is read as itself, with its fielder" {
+  ways: List<(Text, How?)> = [
+    (",Kim,,", none),
+    ("Ann,Kim,bowled,", some(:bowled)),
+    ("Ann, Kim , Caught , Joy ", some(:caught("Joy"))),
+    ("Ann,Kim,LBW,", some(:lbw)),
+    ("Ann,Kim,stumped,Joy", some(:stumped("Joy"))),
+    ("Ann,Kim,hit-wicket,", some(:hit_wicket)),
+    ("Ann,Kim,run-out,Joy", some(:run_out("Joy"))),
+    ("Ann,Kim,run-out,", some(:run_out(none))),
+    ("Ann,Kim,other,", some(:other)),
+  ]
+  for (cells, how) in ways {
+    game = read_with_bowling("{full_header}Owls,Ann,Bea,0,0,,{cells}")
+    expect game.first.deliveries[0].bowling == Bowling { bowler: "Kim", how }
+  }
+}
+
+test "a log has all of the bowling columns or none, and each just once" {
+  expect read_with_bowling(header + "Owls,Ann,Bea,4,0,,").first.deliveries == [hit(4)]
+
+  cases: List<(Text, Problem)> = [
+    ("bowler", :missing_column("how")),
+    ("how", :missing_column("bowler")),
+    ("Fielder", :missing_column("bowler")),
+    ("bowler,how", :missing_column("fielder")),
+    ("bowler,fielder", :missing_column("how")),
+    ("how,fielder", :missing_column("bowler")),
+    ("bowler,how,fielder,How", :bad_csv(:duplicate_column)),
+  ]
+  for (names, problem) in cases {
+    expect read_with_bowling("{names},{header}") fails BadLog { line: 1, problem }
+  }
+}
+
+// Returns what's wrong with a row for Ann and Bea, given its cells from `runs` on.
+fn bowling_problem(cells: Str) -> Problem? {
+  _ = read_with_bowling("{full_header}Owls,Ann,Bea,{cells}") catch e { return e.problem }
+  none
+}
+
+expect bowling_problem("0,0,,, ,,") == :blank("bowler")
+expect bowling_problem("0,0,,Ann,Kim,run out,") == :unknown_how
+expect bowling_problem("0,0,,Ann,Kim,,") == :dismissal_without_how
+expect bowling_problem("0,0,,,Kim,{each("bowled", "run-out", "other")},") == :how_without_dismissal
+expect bowling_problem("0,0,,,Kim,,Joy") == :fielder_unwanted
+expect bowling_problem("0,0,,Ann,Kim,{each("caught", "stumped")},") == :fielder_missing
+
+expect bowling_problem("0,0,,Ann,Kim,{each("bowled", "lbw", "hit-wicket", "other")},Joy")
+  == :fielder_unwanted
+
+test "a bowler's wicket is the striker's, with no runs off the bat and no no-ball" {
+  how = each("bowled,", "caught,Joy", "lbw,", "stumped,Joy", "hit-wicket,")
+  expect bowling_problem("0,0,,Bea,Kim,{how}") == :wicket_of_non_striker
+  expect bowling_problem("1,0,,Ann,Kim,{how}") == :wicket_with_runs
+  expect bowling_problem("0,1,no-ball,Ann,Kim,{how}") == :wicket_off_no_ball
+  expect bowling_problem("0,1,{each("bye", "leg-bye", "penalty")},Ann,Kim,{how}") is none
+}
+
+test "off a wide, a bowler's wicket is stumped or hit-wicket" {
+  expect bowling_problem("0,1,wide,Ann,Kim,{each("stumped,Joy", "hit-wicket,")}") is none
+  expect bowling_problem("0,1,wide,Ann,Kim,{each("bowled,", "caught,Joy", "lbw,")}")
+    == :wicket_off_wide
+}
+
+test "any other wicket can be either batter's, off any delivery" {
+  delivery = each("2,0,", "0,1,wide", "1,1,no-ball")
+  how = each("run-out,", "run-out,Joy", "other,")
+  expect bowling_problem("{delivery},{each("Ann", "Bea")},Kim,{how}") is none
+}
+
+test "unless they're wanted, the bowling columns change nothing" (spares: List<(u8, u8)>) {
+  row = "Owls,Ann,Bea,4,1,no-ball,Bea"
+  names = spares.map(((name, _)) => "{bowling_columns[name % 3]},").join("")
+  cells = spares.map(((_, cell)) => "{["", "Kim", "bowled", "caught"][cell % 4]},").join("")
+  expect read_game("{names}{header}{cells}{row}", Format {}) == read_game(header + row, Format {})
+}

@@ -16,6 +16,26 @@ pub table Call | word: Str | is_legal: Bool {
   penalty      | "penalty" | true
 }
 
+// How a batter was dismissed.
+pub type How =
+  | bowled
+  | caught(fielder: Text)
+  | lbw
+  | stumped(fielder: Text)
+  | hit_wicket
+  | run_out(fielder: Text?)
+  | other
+
+pub fn How.is_bowlers_wicket(self) -> Bool {
+  match self {
+    :bowled | :caught(_) | :lbw | :stumped(_) | :hit_wicket => true
+    :run_out(_) | :other => false
+  }
+}
+
+// The fielding side's part in a delivery. There's a `how` if it dismissed a batter.
+pub data Bowling { bowler: Text, how: How? = none }
+
 pub data Delivery {
   striker: Text,
   non_striker: Text,
@@ -23,6 +43,7 @@ pub data Delivery {
   extras: Runs = 0,
   call: Call = :fair,
   dismissed: Text? = none,
+  bowling: Bowling? = none,  // This is read only for the scorecard, and a log needn't have it.
 }
 
 // These restate the spec for claims, and share nothing with the code that they check.
