@@ -1,5 +1,5 @@
 // Short ways for tests to write deliveries and to read pictures.
-import ./deliveries { Call, Delivery, Runs }
+import ./deliveries { Bowling, Call, Delivery, How, Runs }
 import ./svg { Block }
 
 pub fn hit(runs: Runs) -> Delivery { Delivery { striker: "Ann", non_striker: "Bea", runs } }
@@ -7,6 +7,10 @@ pub fn hit(runs: Runs) -> Delivery { Delivery { striker: "Ann", non_striker: "Be
 pub fn extra(call: Call, extras: Runs = 1) -> Delivery { Delivery { ..hit(0), call, extras } }
 
 pub fn wicket() -> Delivery { Delivery { ..hit(0), dismissed: "Ann" } }
+
+pub fn bowled_by(bowler: Str, delivery: Delivery, how: How? = none) -> Delivery {
+  Delivery { ..delivery, bowling: Bowling { bowler, how } }
+}
 
 pub fn drawn(block: Block) -> Text { svg.document("", 0, block) }
 
