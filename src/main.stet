@@ -7,7 +7,8 @@ import ./game { Format, Overs, Wickets }
 import ./screen { Chart }
 
 // Draws a cricket match's results screen, as SVG, from a CSV log of its deliveries. The log's
-// columns are team, striker, non_striker, runs, extras, call and dismissed.
+// columns are team, striker, non_striker, runs, extras, call and dismissed. The scorecard, which is
+// drawn only when it's named, also reads bowler, how and fielder if they're there.
 data Options {
   log: cli.File?,         // the log, if it isn't on standard input
   out: cli.File?,         // save the picture here, and don't print it
@@ -38,11 +39,12 @@ fn run(options: Options) {
 
   text = read_log(options) catch io.Error(e) { fail Failure.read_failed("{e}") }
   format = Format { overs: options.overs, wickets: options.wickets }
-  played = ball_log.read_game(text, format) catch e {
+  charts = if options.charts.is_empty() { screen.usual_charts } else { options.charts }
+  played = ball_log.read_game(text, format, wants_bowling: charts.has(:scorecard)) catch e {
     fail Failure.bad_log("line {e.line}: {e.problem.message()}")
   }
 
-  picture = screen.draw(played, if options.charts.is_empty() { Chart.all } else { options.charts })
+  picture = screen.draw(played, charts)
   io.save_or_print(options.out?.path(), add => add(picture)) catch e {
     fail Failure.write_failed("{e}")
   }

@@ -1,5 +1,6 @@
 // These tests run the real main on a simulated machine.
 import server/scenarios { CommandResult, read_file, run_command, write_file }
+import ./samples { rows }
 
 const log = """
   team,striker,non_striker,runs,extras,call,dismissed
@@ -125,5 +126,126 @@ const example: [u8] = embed "../examples/t20.csv"
 test "the README's example is a whole match" with scenarios {
   with_tool(() => {
     expect run_command("", input: example).stdout.contains(">Valley Strikers won by 3 wickets<")
+  })
+}
+
+test "the scorecard is drawn only when it's named, and below any other charts" with scenarios {
+  with_tool(() => {
+    expect not run_command("log").stdout.contains("Scorecard")
+
+    picture = run_command("log --chart partnerships --chart scorecard --chart overs").stdout
+    expect picture.cut_text("Runs per over").0.contains("Partnerships")
+    expect picture.cut_text("Scorecard").0.contains("Runs per over")
+    expect picture.contains("Scorecard")
+  })
+}
+
+const log_with_bowlers = """
+  team,striker,non_striker,runs,extras,call,dismissed,bowler,how,fielder
+  Owls,Ann,Bea,0,0,,,Kim,,
+  Owls,Ann,Bea,0,2,leg-bye,,Kim,,
+  Owls,Ann,Bea,0,0,,Ann,Kim,caught,Kim
+  Owls,Cat,Bea,0,0,,,Kim,,
+  Owls,Cat,Bea,0,0,,,Kim,,
+  Owls,Cat,Bea,0,4,bye,,Kim,,
+  Owls,Bea,Cat,6,1,no-ball,,Lee,,
+  Owls,Bea,Cat,4,0,,,Lee,,
+  Owls,Bea,Cat,0,1,wide,Bea,Lee,stumped,Joy
+  Owls,Dee,Cat,1,0,,Cat,Lee,run-out,Kim
+  """
+
+fn saved_scorecard(text: Str) -> Text {
+  write_file("log.csv", text)
+  expect run_command("log.csv --chart scorecard -o card.svg") == CommandResult {}
+  read_file("card.svg") else panic("the picture was saved")
+}
+
+test "the scorecard says who scored the runs and who took the wickets" with scenarios {
+  with_tool(() => {
+    picture = saved_scorecard(log_with_bowlers)
+    expect rows(picture, "batter") == [
+      "Ann|c & b Kim|2/1|0|3|0|0|0.00",
+      "Bea|st Joy b Lee|18/2|10|2|1|1|500.00",
+      "Cat|run out (Kim)|19/3|0|3|0|0|0.00",
+      "Dee|not out|1|1|0|0|100.00",
+    ]
+    expect rows(picture, "extras")
+      == ["Extras|4 byes · 2 leg-byes · 1 wide · 1 no-ball · 0 penalties|8"]
+    expect rows(picture, "total") == ["Total|1.2 overs|19/3"]
+    expect samples.titles(picture, "wicket") == ["Ann out, 2/1", "Bea out, 18/2", "Cat out, 19/3"]
+  })
+}
+
+test "a log without bowlers has just a batting card" with scenarios {
+  text = """
+    team,striker,non_striker,runs,extras,call,dismissed
+    Owls,Ann,Bea,1,0,,
+    Owls,Bea,Cat,1,0,,Bea
+    Owls,Cat,Ann,2,0,,
+    Owls,Ann,Bea,6,0,,
+    """
+  with_tool(() => {
+    picture = saved_scorecard(text)
+    expect rows(picture, "headings") == ["Batter|Fall|R|B|4s|6s|SR"]
+    expect rows(picture, "batter") == [
+      "Ann|not out|7|2|0|1|350.00",
+      "Bea|out|2/1|1|1|0|0|100.00",
+      "Cat|retired|2|1|0|0|200.00",
+      "Bea|not out|0|0|0|0|–",
+    ]
+  })
+}
+
+const opening = "team,striker,non_striker,runs,extras,call,dismissed,bowler,how,fielder\n"
+  + "Owls,Ann,Bea,4,0,,,Kim,,\n"
+
+test "a mistake in the bowling columns is refused only for the scorecard" with scenarios {
+  (text, message) = each(
+    (
+      opening + "Owls,Ann,Bea,0,1,no-ball,Ann,Kim,bowled,\n",
+      "line 3: a bowler's wicket can't come off a no-ball",
+    ),
+    (opening + "Owls,Ann,Bea,0,0,,Ann,Kim,caught,\n", "line 3: caught and stumped need a fielder"),
+    (
+      opening + "Owls,Ann,Bea,0,0,,Bea,Kim,lbw,\n",
+      "line 3: a bowler's wicket can't dismiss the non-striker",
+    ),
+    (opening + "Owls,Ann,Bea,0,0,,Ann,Kim,,\n", "line 3: a batter is dismissed, but how is blank"),
+    (
+      opening.replace(",how,fielder", "").replace("Kim,,", "Kim"),
+      "line 1: the header has no how column",
+    ),
+  )
+  with_tool(() => {
+    expect run_command("--chart scorecard", input: text) == refused(1, message)
+    expect run_command("--chart scorecard --chart score", input: text) == refused(1, message)
+    expect run_command("", input: text).exit_code == 0
+  })
+}
+
+test "the score is drawn as it always was, whatever the bowling columns say" with scenarios {
+  picture = """
+    <svg xmlns='http://www.w3.org/2000/svg' width='1200' height='188' viewBox='0 0 1200 188' font-family='Helvetica, Arial, sans-serif'>
+    <title>Owls are batting first</title>
+    <rect x='0' y='0' width='1200' height='188' rx='0' fill='#0b1624'/>
+    <g transform='translate(16 16)'>
+    <g transform='translate(0 0)'>
+    <rect x='0' y='0' width='1168' height='156' rx='14' fill='#142336'/>
+    <g transform='translate(24 24)'>
+    <text x='560' y='26' font-size='30' font-weight='700' fill='#f3f6fa' text-anchor='middle'>Owls are batting first</text>
+    <g transform='translate(0 54)'>
+    <rect x='0' y='0' width='6' height='54' rx='3' fill='#45b5f5'/>
+    <text x='20' y='24' font-size='24' font-weight='700' fill='#f3f6fa' text-anchor='start'>Owls</text>
+    <text x='20' y='48' font-size='15' font-weight='400' fill='#9db0c6' text-anchor='start'>0.1 of 20 overs · 1 extra</text>
+    <text x='540' y='44' font-size='48' font-weight='700' fill='#45b5f5' text-anchor='end'>5/1</text>
+    </g>
+    </g>
+    </g>
+    </g>
+    </svg>
+    """
+  text = opening + "Owls,Ann,Bea,0,1,no-ball,Ann,Kim,bowled,\n"
+  with_tool(() => {
+    expect run_command("--chart score", input: text) == CommandResult { stdout: picture + "\n" }
   })
 }

@@ -46,3 +46,22 @@ pub fn fitted(name: Str, rival: Str, size: Int, room: Int) -> Text {
   ending = cut_short(from_difference(name, rival, size, room / 4), size, room * 2 / 3)
   isolated("{beginning(name, size, room - text_width(ending, size))}…{ending}")
 }
+
+// Names that are shown together, and so have to be told apart. They're sorted, which puts each
+// beside the one that's most like it.
+pub type Roster { sorted: List<Text> }
+
+pub fn Roster.new(names: Set<Text>) -> Roster { Roster { sorted: names.keys().sorted() } }
+
+fn shared_bytes(a: Str, b: Str) -> Int {
+  var size = 0
+  while size < a.size and b.get(size) == a[size] { size += 1 }
+  size
+}
+
+// Fits one of the roster's names, with the one that's most like it as its rival.
+pub fn Roster.fitted(self, name: Str, size: Int, room: Int) -> Text {
+  at = @sorted.partition_point(other => other < name)
+  neighbors = [at - 1, at + 1].filter_map(place => @sorted.get(place))
+  fitted(name, neighbors.max_by(other => shared_bytes(name, other)) else "", size, room)
+}

@@ -17,3 +17,18 @@ test "so does one that's cut in the middle" (shared: Text, own: Text, other: Tex
   width = 3 * 14 + Int(room)
   expect text_width(fitted(shared + own, shared + other, 14, width), 14) <= width
 }
+
+test "a name on a roster is told apart from the one that's most like it" {
+  stem = "Warnakulasuriya Patabendige Ushantha"
+  names: List<Text> = [
+    "{stem} Vaas",
+    "Wasim",
+    "Ann",
+    "{stem} Silva",
+    "Venkatanarasimharajuvaripeta",
+  ]
+  roster = Roster(Set.of(names))
+  expect names.map(name => roster.fitted(name, 14, 150))
+    == ["Warnakulasu… Vaas", "Wasim", "Ann", "Warnakulasu… Silva", "Venkatanarasimha…"]
+  expect Roster(Set.of([names[0]])).fitted(names[0], 14, 150) == "Warnakulasuriya P…"
+}

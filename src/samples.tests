@@ -19,3 +19,13 @@ pub fn titles(picture: Str, class: Str) -> List<Text> {
   parts = picture.split_text("<g class='{class}'><title>").list()
   parts[1..].map(part => "{part.cut('<').0}")
 }
+
+// Returns the words in each of a table's rows of this class, with | between its cells.
+pub fn rows(picture: Str, class: Str) -> List<Text> {
+  parts = picture.split_text("<g class='{class}'>").list()
+  parts[1..].map(part => {
+    own = part.cut_text("</g>").0.cut_text("<g ").0
+    cells = own.lines().filter_map(line => line.strip_suffix("</text>"))
+    cells.map(cell => "{cell.cut('>').1 else ""}".replace("&amp;", "&")).join("|")
+  })
+}

@@ -5,6 +5,7 @@ import ./game { Game }
 import ./over_chart
 import ./partnership_chart
 import ./scoreboard
+import ./scorecard
 import ./svg { Block, Rect }
 import ./theme { chart_width }
 
@@ -19,7 +20,10 @@ fn card(content: Block) -> Block {
   }
 }
 
-pub type Chart = score | chase | overs | partnerships
+pub type Chart = score | chase | overs | partnerships | scorecard
+
+// These are drawn when no chart is named.
+pub const usual_charts: List<Chart> = [:score, :chase, :overs, :partnerships]
 
 fn Chart.draw(self, game: Game) -> Block {
   match self {
@@ -27,11 +31,14 @@ fn Chart.draw(self, game: Game) -> Block {
     :chase => chase_chart.draw(game)
     :overs => over_chart.draw(game)
     :partnerships => partnership_chart.draw(game)
+    :scorecard => scorecard.draw(game)
   }
 }
 
 pub fn draw(game: Game, charts: [Chart]) -> Text {
-  cards = svg.stacked(charts.map(chart => card(chart.draw(game))), margin)
+  // The scorecard goes below the others, which keep their order.
+  in_order = charts.sorted_by(chart => chart is :scorecard)
+  cards = svg.stacked(in_order.map(chart => card(chart.draw(game))), margin)
   page = Block {
     height: cards.height + 2 * margin,
     shapes: [svg.moved(margin, margin, cards.shapes)],
