@@ -172,6 +172,8 @@ test "the scorecard says who scored the runs and who took the wickets" with scen
     expect rows(picture, "extras")
       == ["Extras|4 byes · 2 leg-byes · 1 wide · 1 no-ball · 0 penalties|8"]
     expect rows(picture, "total") == ["Total|1.2 overs|19/3"]
+    expect rows(picture, "headings") == ["Batter|Fall|R|B|4s|6s|SR", "Bowler|O|M|R|W|Econ"]
+    expect rows(picture, "bowler") == ["Kim|1.0|1|0|1|0.00", "Lee|0.2|0|13|1|39.00"]
     expect samples.titles(picture, "wicket") == ["Ann out, 2/1", "Bea out, 18/2", "Cat out, 19/3"]
   })
 }
@@ -194,6 +196,14 @@ test "a log without bowlers has just a batting card" with scenarios {
       "Bea|not out|0|0|0|0|–",
     ]
   })
+}
+
+test "a damaged log with bowlers gives a scorecard or is refused" (position: u16, new_byte: u8?) {
+  var input = copy log_with_bowlers.bytes
+  index = Int(position) % input.size
+  if new_byte is some(byte) { input[index] = byte } else { input.truncate(index) }
+  played = ball_log.read_game(input.utf8_lossy(), Format {}, wants_bowling: true) catch _ { return }
+  expect screen.draw(played, [:scorecard]).ends_with("</svg>\n")
 }
 
 const opening = "team,striker,non_striker,runs,extras,call,dismissed,bowler,how,fielder\n"

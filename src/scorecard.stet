@@ -1,6 +1,7 @@
-// The scorecard, with a batting card for each innings.
+// The scorecard, with a batting card and a bowling card for each innings.
 import markup
 import ./batting { Batter, Status, batters_of, extras_of }
+import ./bowling { Bowler, bowlers_of }
 import ./chart
 import ./deliveries { Bowling, Score, balls_per_over }
 import ./direction { isolated }
@@ -115,6 +116,32 @@ fn batting_card(innings: Innings, side: Side, roster: Roster) -> Block {
   svg.stacked(rows, 0)
 }
 
+const bowling_headings: List<Text> = ["O", "M", "R", "W", "Econ"]
+
+fn bowling_figures(bowler: Bowler) -> List<Text> {
+  [
+    overs_and_balls(bowler.balls),
+    "{bowler.maidens}",
+    "{bowler.runs}",
+    "{bowler.wickets}",
+    rate(bowler.runs, bowler.balls, per: balls_per_over),
+  ]
+}
+
+fn bowling_card(bowlers: Map<Text, Bowler>, roster: Roster) -> Block {
+  grid = Table(bowling_headings, "W", bowlers.map((_, bowler) => bowling_figures(bowler)))
+  var rows: List<Block> = [grid.header("Bowler")]
+  for name, bowler in bowlers {
+    shapes = [
+      label(roster.fitted(name, font_size, grid.room())),
+      grid.figures_over_names(bowling_figures(bowler)),
+    ]
+    rows.push(figure_table.row("bowler", isolated(name), shapes))
+  }
+
+  svg.stacked(rows, 0)
+}
+
 fn roster_of(innings: Innings) -> Roster {
   var named = Set<Text>()
   for delivery in innings.deliveries {
@@ -131,9 +158,17 @@ fn roster_of(innings: Innings) -> Roster {
   Roster(named)
 }
 
+fn cards_for(innings: Innings, side: Side) -> Block {
+  roster = roster_of(innings)
+  var cards: List<Block> = [batting_card(innings, side, roster)]
+  bowlers = bowlers_of(innings.deliveries)
+  if not bowlers.is_empty() { cards.push(bowling_card(bowlers, roster)) }
+  svg.stacked(cards, 12)
+}
+
 pub fn draw(game: Game) -> Block {
   parts = game.sides().map(((innings, side)) => {
-    cards = batting_card(innings, side, roster_of(innings))
+    cards = cards_for(innings, side)
     chart.under_team(innings.team, game.opponent_of(innings.team), side.color, cards)
   })
 

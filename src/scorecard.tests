@@ -40,6 +40,11 @@ test "the extras are split, and the total has its wickets and overs" {
   expect rows(picture, "total") == ["Total|1.0 overs|22/1"]
 }
 
+test "a bowler with no legal ball has no economy" {
+  deliveries = [bowled_by("Kim", extra(:wide, 2))] + List.filled(22, bowled_by("Lee", hit(1)))
+  expect rows(card_for(deliveries), "bowler") == ["Kim|0.0|0|2|0|–", "Lee|3.4|0|22|0|6.00"]
+}
+
 test "long names that begin alike are told apart, and the tooltip has them whole" {
   stem = "Warnakulasuriya Patabendige Ushantha Joseph Chaminda"
   caught = Delivery { striker: "{stem} Ann", non_striker: "{stem} Bea", dismissed: "{stem} Ann" }

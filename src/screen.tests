@@ -1,4 +1,4 @@
-import ./deliveries { Delivery }
+import ./deliveries { Bowling, Delivery }
 import ./game { Format, Innings }
 
 // The first team wins, and the chase has a swing each way. Each team's batters have the teams'
@@ -68,6 +68,7 @@ test "no name can turn the words and figures around it" (picks: List<u8>, is_lon
   name = letters.repeat(if is_long { 30 } else { 1 })
   var game = match_between("Q{name}a", "{name}b")
   game.first.deliveries[0].dismissed = game.first.team
+  game.first.deliveries[0].bowling = Bowling { bowler: "{name}c", how: some(:caught("{name}d")) }
 
   // Direction stays inside an isolate, which U+2066 to U+2068 open and U+2069 closes.
   var depth = 0
