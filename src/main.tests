@@ -126,6 +126,10 @@ const example: [u8] = embed "../examples/t20.csv"
 test "the README's example is a whole match" with scenarios {
   with_tool(() => {
     expect run_command("", input: example).stdout.contains(">Valley Strikers won by 3 wickets<")
+
+    picture = run_command("--chart scorecard", input: example).stdout
+    expect rows(picture, "total") == ["Total|20.0 overs|181/6", "Total|19.5 overs|187/7"]
+    expect rows(picture, "bowler").size == 10
   })
 }
 
