@@ -14,3 +14,16 @@ test "$(grep -c "class='turning-point'" close.svg)" = 3
 { echo $header; rows 6000 Owls,A,B,999,999,penalty,; rows 200000 Foxes,C,D,0,1,wide,; } > wides.csv
 "$PROGRAM" wides.csv --overs 1000 -o wides.svg
 grep -q 'Foxes need 11,788,001 runs from 6,000 balls' wides.svg
+
+# Every one of these no-balls has two new batters and a new bowler, all with long names that begin alike.
+stem='Warnakulasuriya Patabendige Ushantha Joseph Chaminda'
+{
+  echo $header,bowler,how,fielder
+  seq 20000 | sed "s/.*/Owls,$stem A&,$stem B&,999,999,no-ball,,$stem C&,,/"
+  rows 6000 Owls,A,B,0,4,bye,,Kim,,
+} > crowd.csv
+"$PROGRAM" crowd.csv --overs 1000 --chart scorecard -o crowd.svg
+test "$(grep -c "class='batter'" crowd.svg)" = 40002
+test "$(grep -c "class='bowler'" crowd.svg)" = 20001
+grep -q '>39984000/0<' crowd.svg
+grep -q '>999<' crowd.svg  # Kim's overs are all maidens, but for the first, which has the no-balls.

@@ -5,7 +5,7 @@ import random
 from collections import namedtuple
 from fractions import Fraction
 
-Ball = namedtuple("Ball", "team striker non_striker runs extras call dismissed")
+Ball = namedtuple("Ball", "team striker non_striker runs extras call dismissed bowler how fielder", defaults=["", "", ""])
 Match = namedtuple("Match", "first chase overs wickets")
 Score = namedtuple("Score", "runs extras wickets balls")
 TEAMS = ["Owls & <Co>", 'Foxes, "the"']
@@ -167,3 +167,103 @@ def turning_points(match):
             chosen.append((a + 1, b, rates[a], rates[b]))
             used.update(range(a, b))
     return sorted(chosen)
+
+
+# How each way out reads. The first five are the bowler's wickets.
+WAYS_OUT = {
+    "bowled": "b {bowler}", "caught": "c {fielder} b {bowler}", "lbw": "lbw b {bowler}",
+    "stumped": "st {fielder} b {bowler}", "hit-wicket": "hit wicket b {bowler}",
+    "run-out": "run out ({fielder})", "other": "out",
+}
+BOWLERS_WICKETS = list(WAYS_OUT)[:5]
+
+
+def possible_ways_out(ball):
+    if ball.dismissed != ball.striker or ball.runs or ball.call == "no-ball":
+        return ["run-out", "other"]
+    return ["stumped", "hit-wicket", "run-out", "other"] if ball.call == "wide" else list(WAYS_OUT)
+
+
+def with_bowlers(match, rng):
+    """Gives each over a bowler, who may be replaced partway through, and each dismissal a way out."""
+    names, change_chance = [f"Bowler {n}" for n in range(4)], rng.choice([0, 0.1])
+
+    def bowled(balls):
+        for over in overs(balls):
+            bowler = rng.choice(names)
+            for ball in over:
+                bowler = rng.choice(names) if rng.random() < change_chance else bowler
+                how = rng.choice(possible_ways_out(ball)) if ball.dismissed else ""
+                fielders = {"caught": names, "stumped": names, "run-out": names + [""]}.get(how, [""])
+                yield ball._replace(bowler=bowler, how=how, fielder=rng.choice(fielders))
+
+    return match._replace(first=list(bowled(match.first)), chase=list(bowled(match.chase)))
+
+
+def quiet_match(seed):
+    """Returns an innings with many maidens, whose few batters often leave, return and bat again."""
+    rng, names = random.Random(seed), ["Ann", "Bea", "Cat", "Dee"]
+    pair, balls = names[:2], []
+    while len(balls) < 120 and scores(balls)[-1].wickets < 10:
+        pair = rng.sample(names, 2) if rng.random() < 0.1 else pair
+        call = rng.choice(["wide", "no-ball", "bye", "leg-bye", "penalty"]) if rng.random() < 0.15 else ""
+        hit = rng.randrange(8) if call in ("", "no-ball", "penalty") and rng.random() < 0.1 else 0
+        out = rng.choice(pair) if rng.random() < 0.08 else ""
+        balls.append(Ball(TEAMS[0], *pair, hit, rng.choice([1, 4, 6]) if call else 0, call, out))
+    return Match(balls, [], 20, 10)
+
+
+def two_decimals(runs, balls):
+    if not balls:
+        return "–"
+    return "{}.{:02}".format(*divmod(math.floor(Fraction(100 * runs, balls) + Fraction(1, 2)), 100))
+
+
+def overs_bowled(balls):
+    return "{}.{}".format(*divmod(sum(map(is_legal, balls)), 6))
+
+
+def way_out(ball):
+    if ball.how == "caught" and ball.fielder == ball.bowler:
+        return f"c & b {ball.bowler}"
+    return WAYS_OUT[ball.how or "other"].format(**ball._asdict()).removesuffix(" ()")
+
+
+def batting_lines(balls):
+    """Returns each batter's name, way out, and figures by their headings."""
+    stays = []  # Each has a name, and the position of each delivery that it was in for.
+    for at, ball in enumerate(balls):
+        for name in [ball.striker, ball.non_striker]:
+            going_on = [stay for who, stay in stays if who == name and balls[stay[-1]].dismissed != name]
+            if going_on:
+                going_on[0].append(at)
+            else:
+                stays.append((name, [at]))
+
+    for name, stay in stays:
+        faced = [balls[at].runs for at in stay if balls[at].striker == name and balls[at].call != "wide"]
+        figures = {"R": sum(faced), "B": len(faced), "4s": faced.count(4), "6s": faced.count(6)}
+        figures["SR"] = two_decimals(100 * sum(faced), len(faced))
+        if balls[stay[-1]].dismissed == name:
+            score = scores(balls)[stay[-1] + 1]
+            yield name, way_out(balls[stay[-1]]), figures | {"Fall": f"{score.runs}/{score.wickets}"}
+        else:
+            yield name, "not out" if stay[-1] == len(balls) - 1 else "retired", figures
+
+
+def charged(balls):
+    return sum(ball.runs + (0 if is_legal(ball) else ball.extras) for ball in balls)
+
+
+def bowling_lines(balls):
+    """Returns each bowler's name, and figures by their headings."""
+    maidens = [over for over in overs(balls) if overs_bowled(over) == "1.0" and charged(over) == 0]
+    for name in dict.fromkeys(ball.bowler for ball in balls if ball.bowler):
+        own = [ball for ball in balls if ball.bowler == name]
+        yield name, {
+            "O": overs_bowled(own),
+            "M": sum({ball.bowler for ball in over} == {name} for over in maidens),
+            "R": charged(own),
+            "W": sum(ball.how in BOWLERS_WICKETS for ball in own),
+            "Econ": two_decimals(6 * charged(own), sum(map(is_legal, own))),
+        }

@@ -32,12 +32,16 @@ def make_absolute(element, dx=0, dy=0):
         make_absolute(child, dx, dy)
 
 
-def draw(match, *options):
+def printed(match, *options):
     log = io.StringIO()
-    csv.writer(log).writerows([Ball._fields, *match.first, *match.chase])
+    columns = len(Ball._fields) if match.first[0].bowler else Ball._fields.index("bowler")
+    csv.writer(log).writerows(row[:columns] for row in [Ball._fields, *match.first, *match.chase])
     command = [os.environ["PROGRAM"], "--overs", str(match.overs), "--wickets", str(match.wickets), *options]
-    done = subprocess.run(command, input=log.getvalue().encode(), stdout=subprocess.PIPE, check=True)
-    picture = ElementTree.fromstring(done.stdout)
+    return subprocess.run(command, input=log.getvalue().encode(), stdout=subprocess.PIPE, check=True).stdout
+
+
+def draw(match, *options):
+    picture = ElementTree.fromstring(printed(match, *options))
     make_absolute(picture)
     return picture
 
