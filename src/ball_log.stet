@@ -158,7 +158,7 @@ fn read_delivery(row: Row, has_bowling: Bool) -> Delivery {
   }
 
   if contradiction(delivery) is some(problem) { fail problem }
-  if has_bowling { delivery.bowling = read_bowling(row, delivery) }
+  if has_bowling { delivery.bowling = Frozen.of(read_bowling(row, delivery)) }
   delivery
 }
 

@@ -148,7 +148,7 @@ test "each way out is read as itself, with its fielder" {
   ]
   for (cells, how) in ways {
     game = read_with_bowling("{full_header}Owls,Ann,Bea,0,0,,{cells}")
-    expect game.first.deliveries[0].bowling == Bowling { bowler: "Kim", how }
+    expect game.first.deliveries[0].bowling == Frozen.of(Bowling { bowler: "Kim", how })
   }
 }
 

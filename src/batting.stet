@@ -4,7 +4,7 @@ import ./deliveries { Bowling, Delivery, Fall, falls_of }
 // Whose line it is. A name that bats again after a dismissal gets a new one.
 pub data Turn { name: Text, earlier_outs: Int }
 
-pub type Status = not_out | retired | out(fall: Fall, bowling: Bowling?)
+pub type Status = not_out | retired | out(fall: Fall, bowling: Frozen<Bowling>?)
 
 pub data Batter { status: Status, runs: Int = 0, faced: Int = 0, fours: Int = 0, sixes: Int = 0 }
 

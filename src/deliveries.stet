@@ -43,7 +43,10 @@ pub data Delivery {
   extras: Runs = 0,
   call: Call = :fair,
   dismissed: Text? = none,
-  bowling: Bowling? = none,  // This is read only for the scorecard, and a log needn't have it.
+
+  // This is read only for the scorecard, so it's behind a pointer, which the other charts hardly
+  // pay for.
+  bowling: Frozen<Bowling>? = none,
 }
 
 // These restate the spec for claims, and share nothing with the code that they check.

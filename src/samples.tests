@@ -9,7 +9,7 @@ pub fn extra(call: Call, extras: Runs = 1) -> Delivery { Delivery { ..hit(0), ca
 pub fn wicket() -> Delivery { Delivery { ..hit(0), dismissed: "Ann" } }
 
 pub fn bowled_by(bowler: Str, delivery: Delivery, how: How? = none) -> Delivery {
-  Delivery { ..delivery, bowling: Bowling { bowler, how } }
+  Delivery { ..delivery, bowling: Frozen.of(Bowling { bowler, how }) }
 }
 
 pub fn drawn(block: Block) -> Text { svg.document("", 0, block) }

@@ -68,7 +68,8 @@ test "no name can turn the words and figures around it" (picks: List<u8>, is_lon
   name = letters.repeat(if is_long { 30 } else { 1 })
   var game = match_between("Q{name}a", "{name}b")
   game.first.deliveries[0].dismissed = game.first.team
-  game.first.deliveries[0].bowling = Bowling { bowler: "{name}c", how: some(:caught("{name}d")) }
+  game.first.deliveries[0].bowling =
+    Frozen.of(Bowling { bowler: "{name}c", how: some(:caught("{name}d")) })
 
   // Direction stays inside an isolate, which U+2066 to U+2068 open and U+2069 closes.
   var depth = 0
