@@ -2,7 +2,8 @@
 import csv
 import unicode
 import ./deliveries {
-  Bowling, Call, Delivery, How, Runs, Score, dismissals, is_score_of, legal_balls, total_runs,
+  Bowling, Call, Delivery, How, Runs, Score, dismissals, has_call_for_extras, is_score_of,
+  legal_balls, total_runs,
 }
 import ./game { Ending, Format, Game, Innings, is_open }
 
@@ -147,6 +148,16 @@ fn read_bowling(row: Row, delivery: Delivery) -> Bowling {
 }
 
 fn read_delivery(row: Row, has_bowling: Bool) -> Delivery {
+  // The scorecard's sums rely on this.
+  claim if succeeds {
+    has_call_for_extras(result) and (result.bowling is not none) == has_bowling
+  }
+
+  // No bowler can be credited without a dismissal, and no dismissal lacks its way out.
+  claim if succeeds and result.bowling is some(bowling) {
+    (bowling.how is none) == (result.dismissed is none)
+  }
+
   word = cell(row, "call").lower_ascii()
   var delivery = Delivery {
     striker: read_name(row, "striker"),

@@ -62,6 +62,15 @@ pub spec fn dismissals(deliveries: [Delivery]) -> Int {
   deliveries.count(delivery => delivery.dismissed is not none)
 }
 
+pub spec fn extras_called(call: Call, deliveries: [Delivery]) -> Int {
+  deliveries.sum(delivery => if delivery.call == call { delivery.extras } else { 0 })
+}
+
+// A log is refused unless this is so.
+pub spec fn has_call_for_extras(delivery: Delivery) -> Bool {
+  delivery.call is not :fair or delivery.extras == 0
+}
+
 // The over that the next delivery will be in, counting from 0.
 pub spec fn over_after(deliveries: [Delivery]) -> Int { legal_balls(deliveries) / 6 }
 
@@ -101,7 +110,7 @@ pub fn overs_text(balls: Int) -> Text {
 pub data Fall { batter: Text, over: Int, score: Score }
 
 // The delivery at `at` is the one that took this wicket.
-spec fn fell_at(fall: Fall, deliveries: [Delivery], at: Int) -> Bool {
+pub spec fn fell_at(fall: Fall, deliveries: [Delivery], at: Int) -> Bool {
   deliveries[at].dismissed == fall.batter
     and fall.over == over_after(deliveries[..at])
     and is_score_of(fall.score, deliveries[..at + 1])

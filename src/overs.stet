@@ -4,7 +4,7 @@ import ./deliveries {
 }
 
 // The deliveries of one over. Each is in the over that the legal balls before it have reached.
-spec fn bowled_in(over: Int, deliveries: [Delivery]) -> [Delivery] {
+pub spec fn bowled_in(over: Int, deliveries: [Delivery]) -> [Delivery] {
   last = deliveries.last() else return []
   earlier = deliveries[..deliveries.size - 1]
   if over_after(earlier) == over {

@@ -14,10 +14,22 @@ import ./theme { Side }
 
 const way_out_font = Font {}
 
-// Returns the runs made from every `per` balls, to two decimals with halves rounded up.
+// Returns the runs made from every `per` balls, in hundredths.
+fn rate_in_hundredths(runs: Int, balls: Int, per: Int) -> Int? {
+  // It's the nearest, with halves rounded up, and there's one if there's a ball to divide by.
+  claim match result {
+    some(rounded) => if runs >= 0 and per >= 0 {
+      -balls < 2 * (rounded * balls - 100 * per * runs) <= balls
+    }
+    none => balls <= 0
+  }
+
+  if balls <= 0 { return none }
+  some((2 * 100 * per * runs + balls) / (2 * balls))
+}
+
 fn rate(runs: Int, balls: Int, per: Int) -> Text {
-  if balls == 0 { return "–" }
-  hundredths = (2 * 100 * per * runs + balls) / (2 * balls)
+  hundredths = rate_in_hundredths(runs, balls, per) else return "–"
   "{hundredths / 100}.{(hundredths % 100).zero_pad(2)}"
 }
 
