@@ -60,7 +60,7 @@ None.
   partner, it's cut in the middle, and keeps the word that differs. Two batters who aren't in the
   same partnership may still look alike, and a bar's tooltip has their whole names.
 - On the scorecard, a long name is told apart in that way from the one in its innings that's most
-  like it, and a line's tooltip has its whole names.
+  like it. It may still look like another, and a line's tooltip has its whole names.
 - A right-to-left name is wrapped in Unicode's isolate marks, so that the figures beside it stay in
   place. The renderer has to know those marks.
 - A bar that's too narrow for its number has none.

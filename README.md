@@ -1,18 +1,20 @@
 # Cricket Innings Charts
 
 `innings` turns a ball-by-ball log into an SVG results screen for a limited-overs match. It draws
-the score, the chase with its turning points, runs per over and partnerships.
+the score, the chase with its turning points, runs per over and partnerships, and a scorecard if you
+ask for one.
 
     stet build -o tmp/innings
     tmp/innings examples/t20.csv -o tmp/match.svg
     tmp/innings --chart score --chart chase < examples/t20.csv > tmp/chase.svg
+    tmp/innings examples/t20.csv --chart score --chart scorecard -o tmp/card.svg
 
 | Option | Meaning |
 |-|-|
 | `-o FILE` | Save the picture, and don't print it. It won't replace a log. |
 | `--overs N` | The most overs in an innings, up to 1,000. **It's 20 unless you say**, and the required rate depends on it. |
 | `--wickets N` | How many wickets end an innings, up to the default of 10. |
-| `--chart NAME` | Draw only `score`, `chase`, `overs` or `partnerships`. Repeat it for several. |
+| `--chart NAME` | Draw only `score`, `chase`, `overs`, `partnerships` or `scorecard`. Repeat it for several. The scorecard is drawn only when it's named, below the others. |
 
 It exits with 1 for a mistake in the log, 2 for a bad option or a file that can't be read, and 3 if
 the picture can't be written.
@@ -33,6 +35,34 @@ It's CSV, with a row for each delivery, in order of play. The chase begins where
 - `call` says what the extras are: `wide`, `no-ball`, `bye`, `leg-bye` or `penalty`.
 - `dismissed` names the striker or the non-striker, or is blank.
 
+## The scorecard
+
+Each innings has a batting card and a bowling card. The log has three more columns for them, which
+no other chart reads. It has all three or none. With none, there's no bowling card, and each
+dismissal reads `out`.
+
+    team,striker,non_striker,runs,extras,call,dismissed,bowler,how,fielder
+    Owls,Ann,Bea,4,0,,,Kim,,
+    Owls,Ann,Bea,0,0,,Ann,Kim,caught,Joy
+
+Every row has a `bowler`, and every dismissal has a `how`:
+
+| `how` | `fielder` | Reads | The bowler's wicket |
+|-|-|-|-|
+| `bowled` | | b Kim | yes |
+| `caught` | needed | c Joy b Kim, or c & b Kim | yes |
+| `lbw` | | lbw b Kim | yes |
+| `stumped` | needed | st Joy b Kim | yes |
+| `hit-wicket` | | hit wicket b Kim | yes |
+| `run-out` | optional | run out (Joy), or run out | no |
+| `other` | | out | no |
+
+A bowler's wicket has to be the striker's, with no runs off the bat. It can't come off a no-ball, or
+off a wide unless it's `stumped` or `hit-wicket`.
+
+The log can't tell an all-run four from a boundary, so any four or six off the bat counts as one.
+Nor can it tell byes within a no-ball, so they count as no-balls and are charged to the bowler.
+
 ## Turning points
 
 A turning point is a stretch of the chase over which the required rate rose or fell. It lasts up to
@@ -48,7 +78,7 @@ These are proved of the numbers and positions that the charts are drawn from, fo
 - **Partnerships.** One ends just at a dismissal or a change of pair. Each has its own batters,
   their runs, its extras, its balls and its wicket, and they add up to the innings' total.
 - **Wides and no-balls** never count as balls in a score, an over, a partnership, a fall of wicket
-  or the required rate.
+  or the required rate. A batter does face a no-ball, though not a wide.
 - **Falls of wicket.** Each dismissal has its own, in order, with the right batter, over and score.
 - **The required rate,** at the start and after each legal ball, is the one that the deliveries
   give, to the nearest hundredth. There's none above 36 an over, or once the match is over.
@@ -57,6 +87,17 @@ These are proved of the numbers and positions that the charts are drawn from, fo
   the biggest that the earlier picks leave. Which of two equal swings is picked is only tested.
 - **Markers** that are placed together, on the chase or on an innings' over bars, never touch, and
   none is lost. Giving each fall its marker, at the right spot, is only tested.
+- **Batters.** Each line has the runs, balls faced, fours and sixes of just its own deliveries.
+  Their runs and the five kinds of extras add up to the innings' total. Every dismissal is on
+  exactly one line, which is that batter's, with its score and its way out. Any other line is not
+  out just if its batter was in for the last delivery. The order of the lines, and that a batter who
+  never faced has one, are only tested.
+- **Bowlers.** Each has the balls, runs and maidens of just their own deliveries, and is credited
+  with just the bowler's wickets among them. If the log names bowlers, their balls add up to the
+  innings' legal balls, and their runs, byes, leg-byes and penalties to its total. Their order is
+  only tested.
+- **Strike rate and economy** are rounded to the nearest hundredth, with halves up. Dividing the
+  right figures for each is only tested.
 - **The result.** The winner, a tie and the margin, in runs or in wickets, are right, and a winning
   headline begins with the winner's name. Its other words are only tested, and so is cutting a long
   name so that it can't be taken for the other team's.
@@ -64,12 +105,14 @@ These are proved of the numbers and positions that the charts are drawn from, fo
   and a delivery that could still have been bowled is never refused as too late.
 
 The proofs stop at both ends: turning the log's rows into deliveries, and turning the numbers into
-SVG, are only tested. So is refusing to save over a log. Arithmetic is checked for overflow at run
-time.
+SVG, are only tested. So are refusing to save over a log, refusing an impossible bowler's wicket,
+keeping names off the scorecard's figures, and that the other charts ignore the three bowling
+columns. Arithmetic is checked for overflow at run time.
 
-test/pictures.py draws 300 random matches and a few odd ones, and compares what it reads back with
+test/pictures.py draws 350 random matches and a few odd ones, and compares what it reads back with
 the plain model in test/model.py. It measures the bars, both score lines, the target, the rate's
 line, the shaded bands and the markers to the nearest pixel, against the picture's own axes where
-it has them. It also reads the scoreboard and the captions, and checks that no later shape covers a
-marker, and that each line and band is one that a viewer would paint. It reads the SVG and doesn't
-render it, so it can't see how a viewer's fonts fit.
+it has them. It also reads the scoreboard, the captions and every line of the scorecard, with and
+without bowlers. It checks that no later shape covers a marker, and that each line and band is one
+that a viewer would paint. It reads the SVG and doesn't render it, so it can't see how a viewer's
+fonts fit.

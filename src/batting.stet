@@ -1,7 +1,7 @@
 // Each batter's figures for an innings, and the runs that belong to no batter.
 import ./deliveries {
   Bowling, Delivery, Fall, dismissals, extras_called, falls_of, fell_at, has_call_for_extras,
-  score_of, total_runs,
+  total_runs,
 }
 
 // Whose line it is. A name that bats again after a dismissal gets a new one.
