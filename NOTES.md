@@ -2,12 +2,17 @@
 
 ## Open questions about the spec
 
-None.
+- `--best-stands` doesn't say what becomes of the partnerships that aren't chosen. Leaving them out
+  would break rules 2 and 6, so they share one last bar, with no names, and keep their markers. Is
+  that the look that's wanted?
+- That bar can be longer than any one partnership. The shared scale then grows to fit it, which
+  shortens the bars of both innings, even one that shows all of its partnerships. Is that all right?
 
 ## Rules that must always hold
 
 1. An innings' over bars add up to its total, extras included.
-2. An innings' partnership bars add up to its total, extras included.
+2. An innings' partnership bars add up to its total, extras included. With `--best-stands`, the bar
+   that the others share is one of them.
 3. A wide or a no-ball adds runs but never counts as a ball, so an over is six legal balls. The one
    exception is a batter's balls faced, and so the strike rate, which count a no-ball.
 4. No ball is in two turning points.
@@ -21,6 +26,8 @@ None.
     delivery's bowler.
 11. Without the scorecard, `bowler`, `how` and `fielder` change no picture and cause no refusal.
 12. No name covers a figure on the scorecard.
+13. No partnership is passed over for a smaller one in the same innings.
+14. `--best-stands` changes only the partnership chart, and only when it's given.
 
 ## Other rules
 
@@ -45,7 +52,9 @@ None.
 - A wide or a no-ball belongs with the next legal ball, so one after a sixth ball begins a new over.
 - A partnership ends at a dismissal, or when the pair changes without one. It's then shown as
   unbroken. A dismissed batter's name may appear again.
-- A partnership's balls are its legal balls.
+- A partnership's balls are its legal balls, also when they break a tie for `--best-stands`.
+- The bar that the other partnerships share is drawn even for one of them, or for no runs. It's one
+  color, extras included, and has no `*`. Their markers stand above it, in order of play.
 - A wicket on the winning delivery is drawn, but doesn't narrow the margin.
 - A swing begins and ends with the chase alive: a wicket in hand, runs still needed, and no more
   than six for each ball left. Late swings count the same as early ones.
