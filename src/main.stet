@@ -3,6 +3,7 @@ import cli
 import io
 import system
 import ./ball_log
+import ./best_stands { Limit }
 import ./game { Format, Overs, Wickets }
 import ./screen { Chart }
 
@@ -15,6 +16,7 @@ data Options {
   overs: Overs = 20,      // the most overs in an innings
   wickets: Wickets = 10,  // how many wickets end an innings
   charts: List<Chart>,    // draw only this chart, and any others that are named
+  best_stands: Limit?,    // show each innings' N biggest partnerships, and the others as one bar
 }
 
 Options is cli.Cli { log as "LOG", out as "-o --out", charts as "--chart" }
@@ -44,7 +46,7 @@ fn run(options: Options) {
     fail Failure.bad_log("line {e.line}: {e.problem.message()}")
   }
 
-  picture = screen.draw(played, charts)
+  picture = screen.draw(played, charts, options.best_stands)
   io.save_or_print(options.out?.path(), add => add(picture)) catch e {
     fail Failure.write_failed("{e}")
   }

@@ -8,7 +8,7 @@ import ./theme { Side }
 pub const radius = 9
 
 // Centers are at least this far apart, across or down, which leaves room for the outlines.
-const spacing = 2 * radius + 3
+pub const spacing = 2 * radius + 3
 
 // A dismissal, and the point on a chart that it belongs to.
 pub data Pin { point: Point, fall: Fall, side: Side }

@@ -1,12 +1,14 @@
-// Partnerships: a bar for each pair, made of each batter's runs and the extras.
+// Partnerships: a bar for each pair, made of each batter's runs and the extras. If only the best
+// get one, the others share a last bar.
 import markup
+import ./best_stands { Limit, Others, stands_of }
 import ./chart { Scale }
-import ./deliveries { falls_of }
+import ./deliveries { Fall, falls_of }
 import ./direction { isolated }
 import ./game { Game, Innings }
 import ./markers
 import ./names
-import ./partnerships { Partnership, partnerships_of }
+import ./partnerships { Partnership }
 import ./svg { Block, Font, Point, Rect }
 import ./theme { Side, column_width }
 
@@ -15,6 +17,9 @@ const bar_left = 30
 const bar_room = column_width - bar_left - 100
 const row_height = 42
 const name_room = 125
+
+// This is less than a row, so that the chart is shorter even if there's just one other partnership.
+const others_height = 36
 
 // One part of a bar. Its words are above the bar, in the same color.
 data Part { words: Text, runs: Int, color: Text }
@@ -35,11 +40,21 @@ fn parts_of(pair: Partnership, side: Side) -> List<Part> {
   parts
 }
 
+// The line behind a bar.
+fn track() -> Html {
+  svg.line(Point { x: bar_left, y: 26 }, Point { x: bar_left + bar_room, y: 26 }, theme.grid)
+}
+
+fn figures(total: Str, balls: Int) -> List<Html> {
+  total_font = Font { size: 17, color: theme.ink, anchor: :end, is_bold: true }
+  [svg.text(column_width - 46, 32, total, total_font), svg.text(column_width - 40, 31, "({balls})")]
+}
+
 fn bar(pair: Partnership, side: Side, scale: Scale) -> Html {
   parts = parts_of(pair, side)
   var shapes: List<Html> = [
     svg.colored_text(bar_left, 12, parts.map(part => (part.words, part.color))),
-    svg.line(Point { x: bar_left, y: 26 }, Point { x: bar_left + bar_room, y: 26 }, theme.grid),
+    track(),
   ]
 
   // Edges are rounded, and not widths, so that the parts fill the whole bar.
@@ -52,40 +67,69 @@ fn bar(pair: Partnership, side: Side, scale: Scale) -> Html {
   }
 
   total = if pair.dismissed is none { "{runs}*" } else { "{runs}" }
-  total_font = Font { size: 17, color: theme.ink, anchor: :end, is_bold: true }
-  shapes.push(svg.text(column_width - 46, 32, total, total_font))
-  shapes.push(svg.text(column_width - 40, 31, "({pair.balls})"))
+  shapes.append(figures(total, pair.balls))
   title = "{isolated(pair.first.name)} and {isolated(pair.second.name)}: {runs.with_noun("run")}"
   svg.group("partnership", title, shapes)
 }
 
-fn rows(game: Game, innings: Innings, side: Side, scale: Scale) -> Block {
+// The markers of the wickets that ended these partnerships are in a line, after the bar's words.
+fn others_row(others: Others, falls: [Fall], side: Side, scale: Scale) -> Block {
+  words = others.count.with_noun("other partnership")
+  area = Rect { x: bar_left, y: 21, width: scale.pixels(others.runs), height: 10 }
+  var parts: List<Html> = [svg.text(bar_left, 12, words), track(), svg.rect(area, theme.others)]
+  parts.append(figures("{others.runs}", others.balls))
+
+  title = "{words}: {others.runs.with_noun("run")}"
+  var shapes: List<Html> = [svg.group("others", title, parts)]
+  words_end = bar_left + svg.text_width(words, 13)
+  for at, fall in falls {
+    center = Point { x: words_end + (at + 1) * markers.spacing, y: 8 }
+    shapes.push(markers.marker(center, fall, side, :red))
+  }
+
+  Block { height: others_height, shapes }
+}
+
+fn rows(game: Game, innings: Innings, limit: Limit?, side: Side, scale: Scale) -> Block {
+  stands = stands_of(innings.deliveries, limit)
   falls = falls_of(innings.deliveries)
-  var blocks = List<Block>(), wickets = 0
-  for pair in partnerships_of(innings.deliveries) {
-    var shapes: List<Html> = [bar(pair, side, scale)]
-    if pair.dismissed is not none {
-      shapes.push(
-        markers.marker(Point { x: markers.radius + 1, y: 26 }, falls[wickets], side, :red)
-      )
-      wickets += 1
+  var blocks = List<Block>(), other_falls = List<Fall>(), wickets = 0
+  for at, pair in stands.pairs {
+    if stands.is_chosen[at] {
+      var shapes: List<Html> = [bar(pair, side, scale)]
+      if pair.dismissed is not none {
+        shapes.push(
+          markers.marker(Point { x: markers.radius + 1, y: 26 }, falls[wickets], side, :red)
+        )
+      }
+
+      blocks.push(Block { height: row_height, shapes })
+    } else if pair.dismissed is not none {
+      other_falls.push(falls[wickets])
     }
 
-    blocks.push(Block { height: row_height, shapes })
+    if pair.dismissed is not none { wickets += 1 }
+  }
+
+  if stands.others.count > 0 {
+    blocks.push(others_row(stands.others, other_falls, side, scale))
   }
 
   chart.under_team(innings.team, game.opponent_of(innings.team), side.color, svg.stacked(blocks, 0))
 }
 
-pub fn draw(game: Game) -> Block {
+// With a limit, only that many partnerships in each innings get a bar of their own.
+pub fn draw(game: Game, limit: Limit? = none) -> Block {
   // Both innings share a scale, so that their bars can be compared.
   var top = 1
   for (innings, _) in game.sides() {
-    for pair in partnerships_of(innings.deliveries) { top = max(top, pair.runs()) }
+    stands = stands_of(innings.deliveries, limit)
+    top = max(top, stands.others.runs)
+    for pair in stands.pairs { top = max(top, pair.runs()) }
   }
 
   scale = Scale { top, step: top, length: bar_room }
-  columns = game.sides().map(((innings, side)) => rows(game, innings, side, scale))
+  columns = game.sides().map(((innings, side)) => rows(game, innings, limit, side, scale))
   legend = [chart.Key { words: "Runs (balls), * unbroken" }, chart.extras_key, chart.wicket_key]
   chart.titled("Partnerships", legend, chart.side_by_side(columns))
 }

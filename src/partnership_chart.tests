@@ -1,4 +1,4 @@
-import ./deliveries { Delivery }
+import ./deliveries { Delivery, Runs }
 import ./game { Format }
 import ./samples { drawn, extra, hit, titles, wicket }
 
@@ -27,4 +27,34 @@ test "a bar's parts meet, and fill it" {
   for (x, width) in [(30, 33), (63, 34), (97, 33)] {
     expect shapes.text().contains("<rect x='{x}' y='19' width='{width}'")
   }
+}
+
+// An innings of partnerships that each end in a wicket, with these runs.
+fn bowled_out(team: Str, totals: [Runs]) -> Innings {
+  Innings { team, deliveries: totals.flat_map(runs => [hit(runs), wicket()]) }
+}
+
+test "the best keep their order and their markers, and the others share a bar and keep theirs" {
+  game = Game { format: Format {}, first: bowled_out("Owls", [1, 4, 2, 6, 0]) }
+  picture = drawn(draw(game, 2))
+  expect titles(picture, "partnership") == ["Ann and Bea: 4 runs", "Ann and Bea: 6 runs"]
+  expect titles(picture, "others") == ["3 other partnerships: 3 runs"]
+  expect samples.rows(picture, "others") == ["3 other partnerships|3|(6)"]
+  expect titles(picture, "wicket")
+    == ["Ann out, 5/2", "Ann out, 13/4", "Ann out, 1/1", "Ann out, 7/3", "Ann out, 13/5"]
+}
+
+test "the scale that both innings share holds the others' bar, if that's the longest" {
+  first = bowled_out("Owls", [4])
+  picture = drawn(draw(Game { format: Format {}, first, chase: bowled_out("Foxes", [1; 6]) }, 1))
+  for (y, width) in [(19, 328), (19, 82), (21, 410)] {
+    expect picture.contains("<rect x='30' y='{y}' width='{width}'")
+  }
+}
+
+test "ten partnerships are shorter with any lower limit, and the best three halve their rows" {
+  game = Game { format: Format {}, first: bowled_out("Owls", [1; 10]) }
+  for limit in 1..10 { expect draw(game, limit).height < draw(game).height }
+  expect draw(game).height - draw(game, 3).height >= 420 / 2
+  expect drawn(draw(game, 10)) == drawn(draw(game))
 }

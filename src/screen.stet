@@ -1,4 +1,5 @@
 // Lays out the results screen, as a column of cards.
+import ./best_stands { Limit }
 import ./chase_chart
 import ./direction { isolated }
 import ./game { Game }
@@ -25,20 +26,20 @@ pub type Chart = score | chase | overs | partnerships | scorecard
 // These are drawn when no chart is named.
 pub const usual_charts: List<Chart> = [:score, :chase, :overs, :partnerships]
 
-fn Chart.draw(self, game: Game) -> Block {
+fn Chart.draw(self, game: Game, best_stands: Limit?) -> Block {
   match self {
     :score => scoreboard.draw(game)
     :chase => chase_chart.draw(game)
     :overs => over_chart.draw(game)
-    :partnerships => partnership_chart.draw(game)
+    :partnerships => partnership_chart.draw(game, best_stands)
     :scorecard => scorecard.draw(game)
   }
 }
 
-pub fn draw(game: Game, charts: [Chart]) -> Text {
+pub fn draw(game: Game, charts: [Chart], best_stands: Limit? = none) -> Text {
   // The scorecard goes below the others, which keep their order.
   in_order = charts.sorted_by(chart => chart is :scorecard)
-  cards = svg.stacked(in_order.map(chart => card(chart.draw(game))), margin)
+  cards = svg.stacked(in_order.map(chart => card(chart.draw(game, best_stands))), margin)
   page = Block {
     height: cards.height + 2 * margin,
     shapes: [svg.moved(margin, margin, cards.shapes)],

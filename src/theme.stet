@@ -6,6 +6,7 @@ pub const ink = "#f3f6fa"
 pub const muted = "#9db0c6"
 pub const grid = "#273a52"
 pub const extras = "#dde5ee"
+pub const others = "#5f7590"
 pub const wicket = "#d92b45"
 
 // The teams are blue and amber, which stay distinct for color-blind players.
