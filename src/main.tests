@@ -263,3 +263,204 @@ test "the score is drawn as it always was, whatever the bowling columns say" wit
     expect run_command("--chart score", input: text) == CommandResult { stdout: picture + "\n" }
   })
 }
+
+const two_stands = """
+  team,striker,non_striker,runs,extras,call,dismissed
+  Owls,Ann,Bea,1,0,,
+  Owls,Bea,Ann,0,1,wide,
+  Owls,Bea,Ann,0,0,,Bea
+  Owls,Cat,Ann,6,0,,
+  """
+
+const one_stand_each = """
+  team,striker,non_striker,runs,extras,call,dismissed
+  Owls,Ann,Bea,4,0,,
+  Owls,Ann,Bea,0,2,bye,
+  Foxes,Eve,Fay,1,0,,
+  Foxes,Fay,Eve,2,1,no-ball,
+  """
+
+test "an innings within --best-stands is drawn as it always was" with scenarios {
+  picture = """
+    <svg xmlns='http://www.w3.org/2000/svg' width='1200' height='224' viewBox='0 0 1200 224' font-family='Helvetica, Arial, sans-serif'>
+    <title>Owls are batting first</title>
+    <rect x='0' y='0' width='1200' height='224' rx='0' fill='#0b1624'/>
+    <g transform='translate(16 16)'>
+    <g transform='translate(0 0)'>
+    <rect x='0' y='0' width='1168' height='192' rx='14' fill='#142336'/>
+    <g transform='translate(24 24)'>
+    <g transform='translate(0 0)'>
+    <text x='0' y='16' font-size='20' font-weight='700' fill='#f3f6fa' text-anchor='start'>Partnerships</text>
+    <rect x='1056' y='4' width='12' height='12' rx='6' fill='#d92b45'/>
+    <text x='1074' y='15' font-size='13' font-weight='400' fill='#9db0c6' text-anchor='start'>Wicket</text>
+    <rect x='981' y='4' width='12' height='12' rx='2' fill='#dde5ee'/>
+    <text x='999' y='15' font-size='13' font-weight='400' fill='#9db0c6' text-anchor='start'>Extras</text>
+    <text x='805' y='15' font-size='13' font-weight='400' fill='#9db0c6' text-anchor='start'>Runs (balls), * unbroken</text>
+    </g>
+    <g transform='translate(0 36)'>
+    <g transform='translate(0 0)'>
+    <g transform='translate(0 0)'>
+    <text x='0' y='13' font-size='15' font-weight='700' fill='#45b5f5' text-anchor='start'>Owls</text>
+    </g>
+    <g transform='translate(0 24)'>
+    <g transform='translate(0 0)'>
+    <g class='partnership'><title>Ann and Bea: 2 runs</title>
+    <text x='30' y='12' font-size='13' fill='#9db0c6'><tspan fill='#45b5f5'>Ann 1</tspan> · <tspan fill='#8f86ff'>Bea 0</tspan> · <tspan fill='#dde5ee'>1 extra</tspan></text>
+    <line x1='30' y1='26' x2='440' y2='26' stroke='#273a52'/>
+    <rect x='30' y='19' width='68' height='14' rx='0' fill='#45b5f5'/>
+    <rect x='98' y='19' width='0' height='14' rx='0' fill='#8f86ff'/>
+    <rect x='98' y='19' width='69' height='14' rx='0' fill='#dde5ee'/>
+    <text x='494' y='32' font-size='17' font-weight='700' fill='#f3f6fa' text-anchor='end'>2</text>
+    <text x='500' y='31' font-size='13' font-weight='400' fill='#9db0c6' text-anchor='start'>(2)</text>
+    </g>
+    <g class='wicket'><title>Bea out, 2/1</title>
+    <circle cx='10' cy='26' r='9' fill='#d92b45' stroke='#45b5f5' stroke-width='2'/>
+    <text x='10' y='30' font-size='11' font-weight='700' fill='#f3f6fa' text-anchor='middle'>1</text>
+    </g>
+    </g>
+    <g transform='translate(0 42)'>
+    <g class='partnership'><title>Cat and Ann: 6 runs</title>
+    <text x='30' y='12' font-size='13' fill='#9db0c6'><tspan fill='#45b5f5'>Cat 6</tspan> · <tspan fill='#8f86ff'>Ann 0</tspan></text>
+    <line x1='30' y1='26' x2='440' y2='26' stroke='#273a52'/>
+    <rect x='30' y='19' width='410' height='14' rx='0' fill='#45b5f5'/>
+    <rect x='440' y='19' width='0' height='14' rx='0' fill='#8f86ff'/>
+    <text x='494' y='32' font-size='17' font-weight='700' fill='#f3f6fa' text-anchor='end'>6*</text>
+    <text x='500' y='31' font-size='13' font-weight='400' fill='#9db0c6' text-anchor='start'>(1)</text>
+    </g>
+    </g>
+    </g>
+    </g>
+    </g>
+    </g>
+    </g>
+    </g>
+    </svg>
+    """
+  with_tool(() => {
+    expect run_command("--chart partnerships --best-stands 2", input: two_stands)
+      == CommandResult { stdout: picture + "\n" }
+  })
+}
+
+test "--best-stands counts each innings by itself" with scenarios {
+  picture = """
+    <svg xmlns='http://www.w3.org/2000/svg' width='1200' height='182' viewBox='0 0 1200 182' font-family='Helvetica, Arial, sans-serif'>
+    <title>Foxes need 3 runs from 119 balls</title>
+    <rect x='0' y='0' width='1200' height='182' rx='0' fill='#0b1624'/>
+    <g transform='translate(16 16)'>
+    <g transform='translate(0 0)'>
+    <rect x='0' y='0' width='1168' height='150' rx='14' fill='#142336'/>
+    <g transform='translate(24 24)'>
+    <g transform='translate(0 0)'>
+    <text x='0' y='16' font-size='20' font-weight='700' fill='#f3f6fa' text-anchor='start'>Partnerships</text>
+    <rect x='1056' y='4' width='12' height='12' rx='6' fill='#d92b45'/>
+    <text x='1074' y='15' font-size='13' font-weight='400' fill='#9db0c6' text-anchor='start'>Wicket</text>
+    <rect x='981' y='4' width='12' height='12' rx='2' fill='#dde5ee'/>
+    <text x='999' y='15' font-size='13' font-weight='400' fill='#9db0c6' text-anchor='start'>Extras</text>
+    <text x='805' y='15' font-size='13' font-weight='400' fill='#9db0c6' text-anchor='start'>Runs (balls), * unbroken</text>
+    </g>
+    <g transform='translate(0 36)'>
+    <g transform='translate(0 0)'>
+    <g transform='translate(0 0)'>
+    <text x='0' y='13' font-size='15' font-weight='700' fill='#45b5f5' text-anchor='start'>Owls</text>
+    </g>
+    <g transform='translate(0 24)'>
+    <g transform='translate(0 0)'>
+    <g class='partnership'><title>Ann and Bea: 6 runs</title>
+    <text x='30' y='12' font-size='13' fill='#9db0c6'><tspan fill='#45b5f5'>Ann 4</tspan> · <tspan fill='#8f86ff'>Bea 0</tspan> · <tspan fill='#dde5ee'>2 extras</tspan></text>
+    <line x1='30' y1='26' x2='440' y2='26' stroke='#273a52'/>
+    <rect x='30' y='19' width='273' height='14' rx='0' fill='#45b5f5'/>
+    <rect x='303' y='19' width='0' height='14' rx='0' fill='#8f86ff'/>
+    <rect x='303' y='19' width='137' height='14' rx='0' fill='#dde5ee'/>
+    <text x='494' y='32' font-size='17' font-weight='700' fill='#f3f6fa' text-anchor='end'>6*</text>
+    <text x='500' y='31' font-size='13' font-weight='400' fill='#9db0c6' text-anchor='start'>(2)</text>
+    </g>
+    </g>
+    </g>
+    </g>
+    <g transform='translate(580 0)'>
+    <g transform='translate(0 0)'>
+    <text x='0' y='13' font-size='15' font-weight='700' fill='#ffb627' text-anchor='start'>Foxes</text>
+    </g>
+    <g transform='translate(0 24)'>
+    <g transform='translate(0 0)'>
+    <g class='partnership'><title>Eve and Fay: 4 runs</title>
+    <text x='30' y='12' font-size='13' fill='#9db0c6'><tspan fill='#ffb627'>Eve 1</tspan> · <tspan fill='#f57a3d'>Fay 2</tspan> · <tspan fill='#dde5ee'>1 extra</tspan></text>
+    <line x1='30' y1='26' x2='440' y2='26' stroke='#273a52'/>
+    <rect x='30' y='19' width='68' height='14' rx='0' fill='#ffb627'/>
+    <rect x='98' y='19' width='137' height='14' rx='0' fill='#f57a3d'/>
+    <rect x='235' y='19' width='68' height='14' rx='0' fill='#dde5ee'/>
+    <text x='494' y='32' font-size='17' font-weight='700' fill='#f3f6fa' text-anchor='end'>4*</text>
+    <text x='500' y='31' font-size='13' font-weight='400' fill='#9db0c6' text-anchor='start'>(1)</text>
+    </g>
+    </g>
+    </g>
+    </g>
+    </g>
+    </g>
+    </g>
+    </g>
+    </svg>
+    """
+  with_tool(() => {
+    expect run_command("--chart partnerships --best-stands 1", input: one_stand_each)
+      == CommandResult { stdout: picture + "\n" }
+  })
+}
+
+test "--best-stands does nothing when the partnerships aren't drawn" with scenarios {
+  picture = """
+    <svg xmlns='http://www.w3.org/2000/svg' width='1200' height='188' viewBox='0 0 1200 188' font-family='Helvetica, Arial, sans-serif'>
+    <title>Owls are batting first</title>
+    <rect x='0' y='0' width='1200' height='188' rx='0' fill='#0b1624'/>
+    <g transform='translate(16 16)'>
+    <g transform='translate(0 0)'>
+    <rect x='0' y='0' width='1168' height='156' rx='14' fill='#142336'/>
+    <g transform='translate(24 24)'>
+    <text x='560' y='26' font-size='30' font-weight='700' fill='#f3f6fa' text-anchor='middle'>Owls are batting first</text>
+    <g transform='translate(0 54)'>
+    <rect x='0' y='0' width='6' height='54' rx='3' fill='#45b5f5'/>
+    <text x='20' y='24' font-size='24' font-weight='700' fill='#f3f6fa' text-anchor='start'>Owls</text>
+    <text x='20' y='48' font-size='15' font-weight='400' fill='#9db0c6' text-anchor='start'>0.3 of 20 overs · 1 extra</text>
+    <text x='540' y='44' font-size='48' font-weight='700' fill='#45b5f5' text-anchor='end'>8/1</text>
+    </g>
+    </g>
+    </g>
+    </g>
+    </svg>
+    """
+  with_tool(() => {
+    expect run_command("--chart score --best-stands 1", input: two_stands)
+      == CommandResult { stdout: picture + "\n" }
+  })
+}
+
+test "--best-stands names only the batters of the best" with scenarios {
+  text = """
+    team,striker,non_striker,runs,extras,call,dismissed
+    Owls,Ann,Bea,4,0,,
+    Owls,Bea,Ann,2,0,,
+    Owls,Bea,Ann,0,0,,Bea
+    Owls,Cat,Ann,0,0,,
+    """
+  with_tool(() => {
+    write_file("log.csv", text)
+    expect run_command("log.csv --chart partnerships --best-stands 1 -o best.svg")
+      == CommandResult {}
+    picture = read_file("best.svg") else panic("the picture was saved")
+    expect samples.titles(picture, "partnership") == ["Ann and Bea: 6 runs"]
+    for words in ["Ann 4", "Bea 2", "6", "(3)"] { expect picture.contains(">{words}<") }
+    expect samples.titles(picture, "wicket") == ["Bea out, 6/1"]
+    expect rows(picture, "others") == ["1 other partnership|0|(1)"]
+    expect not picture.contains("Cat")
+  })
+}
+
+test "--best-stands has to be from 1 to 10" with scenarios {
+  (value, problem) =
+    each(("0", "must be 1 to 10"), ("11", "must be 1 to 10"), ("two", "has to be an integer"))
+  with_tool(() => {
+    expect run_command("--best-stands {value}", input: one_stand_each)
+      == refused(2, "--best-stands {problem} (see --help)")
+  })
+}
