@@ -27,3 +27,8 @@ test "$(grep -c "class='batter'" crowd.svg)" = 40002
 test "$(grep -c "class='bowler'" crowd.svg)" = 20001
 grep -q '>39984000/0<' crowd.svg
 grep -q '>999<' crowd.svg  # Kim's overs are all maidens, but for the first, which has the no-balls.
+
+# Each of those no-balls is a partnership too.
+"$PROGRAM" crowd.csv --overs 1000 --chart partnerships --best-stands 10 -o best.svg
+test "$(grep -c "class='partnership'" best.svg)" = 10
+grep -q '>19,991 other partnerships: 39,942,018 runs<' best.svg  # Each made 1,998.

@@ -69,6 +69,9 @@ ODD_MATCHES = {
     "a chase that comes back into reach": written([SIX] * 5, [DOT, WIDE, DOT, (6, 5, "no-ball", ""), SIX, SIX], 1, 10),
     "a swing that's under a pixel wide": written([SIX] * 1199 + [(5, 0, "", "")], [SIX] * 4 + [(6, 20, "no-ball", ""), SIX], 200, 10),
     "the highest scores": written([(999, 999, "penalty", "Ann")] * 6, [(999, 999, "no-ball", "Bea")] * 7, 1, 10),
+    "ten wickets outside the best stand": Match(
+        [Ball(TEAMS[0], "Cat", "Dee", *SIX)] + written([STUMPED_OFF_WIDE] * 10, [], 20, 10).first, [], 20, 10,
+    ),
     "the most overs": written([SIX] * 99 + [BOWLED], [SIX] * 40 + [BOWLED] + [DOT] * 30, 1000, 10),
 }
 
@@ -121,6 +124,14 @@ def overs(balls):
 
 def partnerships(balls):
     return split(balls, lambda ball, before: ({ball.striker, ball.non_striker}, before.wickets))
+
+
+def best_stands(balls, limit):
+    """Returns the partnerships that get their own bar, and the others. Both are in order of play."""
+    spells = partnerships(balls)
+    ranked = sorted(range(len(spells)), key=lambda at: (-total(spells[at]), sum(map(is_legal, spells[at])), at))
+    best = ranked[:limit]
+    return [spells[at] for at in sorted(best)], [spell for at, spell in enumerate(spells) if at not in best]
 
 
 def falls(match):
