@@ -8,6 +8,7 @@ ask for one.
     tmp/innings examples/t20.csv -o tmp/match.svg
     tmp/innings --chart score --chart chase < examples/t20.csv > tmp/chase.svg
     tmp/innings examples/t20.csv --chart score --chart scorecard -o tmp/card.svg
+    tmp/innings examples/t20.csv --best-stands 3 -o tmp/short.svg
 
 | Option | Meaning |
 |-|-|
@@ -15,6 +16,7 @@ ask for one.
 | `--overs N` | The most overs in an innings, up to 1,000. **It's 20 unless you say**, and the required rate depends on it. |
 | `--wickets N` | How many wickets end an innings, up to the default of 10. |
 | `--chart NAME` | Draw only `score`, `chase`, `overs`, `partnerships` or `scorecard`. Repeat it for several. The scorecard is drawn only when it's named, below the others. |
+| `--best-stands N` | Give only each innings' N biggest partnerships a bar of their own, from 1 to 10. It changes no other chart. |
 
 It exits with 1 for a mistake in the log, 2 for a bad option or a file that can't be read, and 3 if
 the picture can't be written.
@@ -63,6 +65,16 @@ off a wide unless it's `stumped` or `hit-wicket`.
 The log can't tell an all-run four from a boundary, so any four or six off the bat counts as one.
 Nor can it tell byes within a no-ball, so they count as no-balls and are charged to the bowler.
 
+## The best partnerships
+
+`--best-stands N` shortens the partnership chart. In each innings, the N biggest partnerships keep
+their bars, in order of play. The biggest has the most runs, extras included. Of two with equal
+runs, it's the one with fewer balls, and then the earlier. An unbroken one ranks like any other.
+
+The rest share one gray bar below them, such as `7 other partnerships`, with their runs, their balls
+and their wickets' markers. So the bars still add up to the total, and every dismissal is shown.
+Both innings share one scale, which fits the longest bar, gray or not.
+
 ## Turning points
 
 A turning point is a stretch of the chase over which the required rate rose or fell. It lasts up to
@@ -77,6 +89,9 @@ These are proved of the numbers and positions that the charts are drawn from, fo
   the innings' total. Every over but the last has six legal balls.
 - **Partnerships.** One ends just at a dismissal or a change of pair. Each has its own batters,
   their runs, its extras, its balls and its wicket, and they add up to the innings' total.
+- **The best partnerships.** N are chosen in an innings, or all if it has no more, and each ranks
+  above every one that isn't, ties included. Their runs and balls and the others' add up to the
+  innings'. Drawing them in order of play, with the right markers and to one scale, is only tested.
 - **Wides and no-balls** never count as balls in a score, an over, a partnership, a fall of wicket
   or the required rate. A batter does face a no-ball, though not a wide.
 - **Falls of wicket.** Each dismissal has its own, in order, with the right batter, over and score.
@@ -113,6 +128,7 @@ test/pictures.py draws 350 random matches and a few odd ones, and compares what 
 the plain model in test/model.py. It measures the bars, both score lines, the target, the rate's
 line, the shaded bands and the markers to the nearest pixel, against the picture's own axes where
 it has them. It also reads the scoreboard, the captions and every line of the scorecard, with and
-without bowlers. It checks that no later shape covers a marker, and that each line and band is one
-that a viewer would paint. It reads the SVG and doesn't render it, so it can't see how a viewer's
-fonts fit.
+without bowlers. It reads the partnerships again with `--best-stands`, and checks that the option
+changes no other chart. It checks that no later shape covers a marker, and that each line and band
+is one that a viewer would paint. It reads the SVG and doesn't render it, so it can't see how a
+viewer's fonts fit.
