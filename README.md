@@ -13,7 +13,7 @@ ask for one.
 | Option | Meaning |
 |-|-|
 | `-o FILE` | Save the picture, and don't print it. It won't replace a log. |
-| `--overs N` | The most overs in an innings, up to 1,000. **It's 20 unless you say**, and the required rate depends on it. |
+| `--overs N` | The most overs in an innings, up to 1,000. **It's 20 unless you say**, and the required rate and the result depend on it. |
 | `--wickets N` | How many wickets end an innings, up to the default of 10. |
 | `--chart NAME` | Draw only `score`, `chase`, `overs`, `partnerships` or `scorecard`. Repeat it for several. The scorecard is drawn only when it's named, below the others. |
 | `--best-stands N` | Give only each innings' N biggest partnerships a bar of their own, from 1 to 10. It changes no other chart. |
@@ -83,46 +83,51 @@ biggest that doesn't overlap it, and then a third. Rates above 36 an over are le
 
 ## What's proved and what's tested
 
-These are proved of the numbers and positions that the charts are drawn from, for any deliveries:
+The proofs cover the numbers and positions that the charts are drawn from. Reading the log's rows
+and the options is only tested, and so is drawing the SVG, with its words, its scales and the order
+of its rows. The proofs take `--overs` and `--wickets` as given, so a wrong one can give a wrong
+rate or result.
+
+For any deliveries, these are proved:
 
 - **Overs.** Each has the runs, extras and wickets of just its own deliveries, and they add up to
   the innings' total. Every over but the last has six legal balls.
-- **Partnerships.** One ends just at a dismissal or a change of pair. Each has its own batters,
-  their runs, its extras, its balls and its wicket, and they add up to the innings' total.
+- **Partnerships.** One ends at a dismissal or a change of pair, and nowhere else. Each has its own
+  batters, runs, extras, balls and wicket, and they add up to the innings' total.
 - **The best partnerships.** N are chosen in an innings, or all if it has no more, and each ranks
-  above every one that isn't, ties included. Their runs and balls and the others' add up to the
-  innings'. Drawing them in order of play, with the right markers and to one scale, is only tested.
+  above every one that isn't, ties included. With the gray bar's, their runs and balls add up to
+  the innings' runs and legal balls.
 - **Wides and no-balls** never count as balls in a score, an over, a partnership, a fall of wicket
   or the required rate. A batter does face a no-ball, though not a wide.
 - **Falls of wicket.** Each dismissal has its own, in order, with the right batter, over and score.
-- **The required rate,** at the start and after each legal ball, is the one that the deliveries
-  give, to the nearest hundredth. There's none above 36 an over, or once the match is over.
-- **Turning points.** The swings that go to be annotated are the ones that were picked from those
-  rates, in order of play, with the right rates, runs and wickets. No ball is in two, and each is
-  the biggest that the earlier picks leave. Which of two equal swings is picked is only tested.
-- **Markers** that are placed together, on the chase or on an innings' over bars, never touch, and
-  none is lost. Giving each fall its marker, at the right spot, is only tested.
-- **Batters.** Each line has the runs, balls faced, fours and sixes of just its own deliveries.
-  Their runs and the five kinds of extras add up to the innings' total. Every dismissal is on
-  exactly one line, which is that batter's, with its score and its way out. Any other line is not
-  out just if its batter was in for the last delivery. The order of the lines, and that a batter who
-  never faced has one, are only tested.
-- **Bowlers.** Each has the balls, runs and maidens of just their own deliveries, and is credited
-  with just the bowler's wickets among them. If the log names bowlers, their balls add up to the
-  innings' legal balls, and their runs, byes, leg-byes and penalties to its total. Their order is
-  only tested.
+- **The required rate** is right to the nearest hundredth, at the start and after each legal ball.
+  There's none above 36 an over, or once the match is over.
+- **Turning points.** Each is the biggest swing that overlaps none picked before it, so no ball is
+  in two. They're in order of play, with the right rates, runs and wickets. Which of two equal
+  swings is picked, and which team a swing favors, are only tested.
+- **Markers** on the chase, or on one innings' over bars, each get a place that touches no other.
+  That every dismissal has a marker, at the right spot, is only tested. So are the markers on the
+  partnerships and the scorecard.
+- **Batters.** Each line has that batter's own runs, balls faced, fours and sixes. Their runs and
+  the five kinds of extras add up to the innings' total. Every dismissal is on its batter's line and
+  no other, with the score and the way out. An undismissed batter is not out if they were in for the
+  last delivery, and otherwise retired. That one who neither scored nor was out has a line is only
+  tested.
+- **Bowlers.** Each has the balls, runs and maidens of their own deliveries, and only the wickets
+  that count for a bowler. If the log names bowlers, their balls add up to the innings' legal balls.
+  Their runs, with the byes, leg-byes and penalties, add up to its total.
 - **Strike rate and economy** are rounded to the nearest hundredth, with halves up. Dividing the
   right figures for each is only tested.
-- **The result.** The winner, a tie and the margin, in runs or in wickets, are right, and a winning
-  headline begins with the winner's name. Its other words are only tested, and so is cutting a long
-  name so that it can't be taken for the other team's.
-- **The end of an innings.** No game that's read goes on past its overs, its wickets or its target,
-  and a delivery that could still have been bowled is never refused as too late.
+- **The result.** The winner, a tie and the margin, in runs or in wickets, are worked out right, and
+  a winning headline begins with the winner's name. The rest of the headline, including the margin
+  that it prints, is only tested.
+- **The end of an innings.** No innings goes on past its overs, its wickets or its target, and a
+  delivery that could still have been bowled is never refused as too late.
 
-The proofs stop at both ends: turning the log's rows into deliveries, and turning the numbers into
-SVG, are only tested. So are refusing to save over a log, refusing an impossible bowler's wicket,
-keeping names off the scorecard's figures, and that the other charts ignore the three bowling
-columns. Arithmetic is checked for overflow at run time.
+These are only tested too: refusing to save over a log, refusing the bowler's wickets that are ruled
+out above, cutting long names so that they can be told apart, keeping names off the scorecard's
+figures, and that the other charts ignore the three bowling columns. Arithmetic is checked for
+overflow at run time.
 
 test/pictures.py draws 350 random matches and a few odd ones, and compares what it reads back with
 the plain model in test/model.py. It measures the bars, both score lines, the target, the rate's
