@@ -1,5 +1,6 @@
 // These tests run the real main on a simulated machine.
-import server/scenarios { CommandResult, read_file, run_command, write_file }
+import tasks
+import server/scenarios { CommandResult, read_file, run_command, start_command, write_file }
 import ./samples { rows }
 
 const log = """
@@ -77,6 +78,19 @@ test "a log that comes through a pipe isn't saved over" with scenarios {
   with_tool(() => {
     expect run_command("-o log", input: log).exit_code == 2
     expect read_file("log") == log
+  })
+}
+
+test "a log that's written while the input comes in isn't saved over" with scenarios {
+  with_tool(() => {
+    tool = start_command("-o match.csv")
+    _ = tasks.sleep(1s)
+    tool.type_text(log)
+    write_file("match.csv", log)
+    tool.close_input()
+    expect tool.wait_for_exit(1s) == 2
+    expect tool.stderr() == "innings: --out is a log\n"
+    expect read_file("match.csv") == log
   })
 }
 

@@ -38,6 +38,11 @@ for name in log.csv ./log.csv link.csv kept.csv; do
   cmp log.csv kept.csv
 done
 
+# Nor can it be one that's written on the way in.
+{ sleep 1; cat log.csv; } | tee match.csv | expect_exit 2 "$PROGRAM" -o match.csv
+expect_text err '--out is a log'
+cmp log.csv match.csv
+
 # Any other file is replaced.
 echo 'not a log' > other.csv
 expect_exit 0 "$PROGRAM" -o other.csv < log.csv
