@@ -23,6 +23,16 @@ Options is cli.Cli { log as "LOG", out as "-o --out", charts as "--chart" }
 
 type Failure = out_is_log | bad_log(Text) | read_failed(Text) | write_failed(Text)
 
+// The picture is saved only where no log was found once the whole input had been read, since a
+// pipeline may write one until then. Nothing else changes a file.
+claim before io.save_or_print(out, _) {
+  if out is some(path) {
+    read_log returned _ and after read_log(_) returned _ { holds_log(path) returned false }
+  }
+}
+
+claim never uses files except [files.read, io.save_or_print]
+
 // A log is known by what it holds, since one that's piped in has no name to compare.
 fn holds_log(path: Path) -> Bool {
   io.stat(path)?.kind == :file and ball_log.has_header(io.read(path).utf8_lossy())
