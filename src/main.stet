@@ -43,12 +43,13 @@ fn read_log(options: Options) -> Text {
   bytes.into_text() else fail Failure.bad_log("the log isn't UTF-8")
 }
 
-fn run(options: Options) {
-  if options.out is some(out) {
-    is_log = holds_log(out.path()) catch e { fail Failure.write_failed("{e}") }
-    if is_log { fail Failure.out_is_log }
-  }
+fn check_out(options: Options) {
+  out = options.out else return
+  is_log = holds_log(out.path()) catch e { fail Failure.write_failed("{e}") }
+  if is_log { fail Failure.out_is_log }
+}
 
+fn picture_for(options: Options) -> Text {
   text = read_log(options) catch io.Error(e) { fail Failure.read_failed("{e}") }
   format = Format { overs: options.overs, wickets: options.wickets }
   charts = if options.charts.is_empty() { screen.usual_charts } else { options.charts }
@@ -56,7 +57,16 @@ fn run(options: Options) {
     fail Failure.bad_log("line {e.line}: {e.problem.message()}")
   }
 
-  picture = screen.draw(played, charts, options.best_stands)
+  screen.draw(played, charts, options.best_stands)
+}
+
+fn run(options: Options) {
+  picture = picture_for(options) catch failure {
+    check_out(options)  // A bad --out is reported ahead of a bad log.
+    fail failure
+  }
+
+  check_out(options)
   io.save_or_print(options.out?.path(), add => add(picture)) catch e {
     fail Failure.write_failed("{e}")
   }

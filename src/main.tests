@@ -94,6 +94,25 @@ test "a log that's written while the input comes in isn't saved over" with scena
   })
 }
 
+test "a log that's gone once the input has been read doesn't stop the save" with scenarios {
+  with_tool(() => {
+    tool = start_command("-o log")
+    _ = tasks.sleep(1s)
+    write_file("log", "")
+    tool.type_text(log)
+    tool.close_input()
+    expect tool.wait_for_exit(1s) == 0
+    expect read_file("log") == run_command("", input: log).stdout
+  })
+}
+
+test "a bad --out is reported ahead of a bad log" with scenarios {
+  with_tool(() => {
+    expect run_command(each("x -o log", "-o log", "log --wickets 2 -o log"), input: [0xff])
+      == refused(2, "--out is a log")
+  })
+}
+
 test "no log is saved over, whichever one is being drawn" with scenarios {
   kept = each(
     log,
