@@ -1,6 +1,8 @@
 // These tests run the real main on a simulated machine.
 import tasks
-import server/scenarios { CommandResult, read_file, run_command, start_command, write_file }
+import server/scenarios {
+  CommandResult, read_file, read_file_bytes, run_command, start_command, write_file,
+}
 import ./samples { rows }
 
 const log = """
@@ -125,6 +127,26 @@ test "no log is saved over, whichever one is being drawn" with scenarios {
     write_file("kept", kept)
     expect run_command(command, input: first_over).exit_code == 2
     expect read_file("kept") == kept
+  })
+}
+
+const not_a_picture = "--out isn't empty and doesn't begin with <svg, so it's left alone"
+
+test "a log in another format isn't saved over" with scenarios {
+  utf16: List<u8> = concat([[0xff, 0xfe], log.bytes.flat_map(byte => [byte, 0])])
+  rewritten: List<Text> = [
+    "team;striker;non_striker;runs;extras;call;dismissed\nOwls;Ann;Bea;4;0;;\n",
+    log.replace(",", "\t"),
+    log.replace("\n", "\r"),
+    log.replace("\n", "\r\r\n"),
+    "# The final\n{log}",
+    log.replace("non_striker", "nonstriker"),
+  ]
+  kept = each(rewritten.map(text => copy text.bytes) + [utf16])
+  with_tool(() => {
+    write_file("old.csv", kept)
+    expect run_command("log -o old.csv") == refused(2, not_a_picture)
+    expect read_file_bytes("old.csv") == kept
   })
 }
 
