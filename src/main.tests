@@ -150,6 +150,25 @@ test "a log in another format isn't saved over" with scenarios {
   })
 }
 
+// Random bytes would seldom begin as a picture does, or come close.
+const file_starts: List<Text> = ["", "<svg", "<sv", "<SVG", " <svg", "\u{feff}<svg", "<?xml?><svg"]
+
+test "a file is replaced just if it's empty or begins with <svg" (start: u8, rest: List<u8>)
+    with scenarios {
+  before = concat([file_starts[start % file_starts.size], rest])
+  with_tool(() => {
+    write_file("out", before)
+    ended = run_command("log --chart score -o out")
+    if before.is_empty() or before.starts_with("<svg") {
+      expect ended == CommandResult {}
+      expect read_file("out") == run_command("log --chart score").stdout
+    } else {
+      expect ended == refused(2, not_a_picture)
+      expect read_file_bytes("out") == before
+    }
+  })
+}
+
 test "any other file is replaced" with scenarios {
   before = each("", "<svg xmlns='http://www.w3.org/2000/svg'/>", "team,runs\n", "a \"quote")
   with_tool(() => {
