@@ -19,7 +19,7 @@
 5. No bigger swing is passed over for a smaller one, unless it overlaps one that's already chosen.
 6. Every dismissal has its own marker, and nothing hides it.
 7. The screen never names the wrong winner, and never cuts both teams' names to the same words.
-8. A picture is never saved over a log.
+8. A picture is never saved over a log, in any format.
 9. Batters' runs and the extras add up to the innings' total. So do bowlers' runs, byes, leg-byes
    and penalties, and bowlers' balls add up to its legal balls.
 10. Every dismissal is on exactly one batter's line. Only a bowler's wicket is credited, and to that
@@ -86,6 +86,10 @@
 - Strike rate is runs per hundred faced, and economy is runs per six legal balls. Each has two
   decimals, with halves rounded up, or is a dash when there's no ball to divide by.
 - The scorecard's overs always show their balls, as in `4.0`.
-- `--out` can't be a log, which is any file that begins with a log's header, or a file that can't be
-  read to find out. Any other file is replaced.
+- `--out` is refused with exit 3 if it's a file that can't be read, and a bad `--out` is reported
+  ahead of a bad log.
+- A file that begins with a log's header is never written to, even through a stream such as
+  `/dev/stdout`, or if its first column's name begins with `<svg`.
+- A stream that the shell has sent to a file is known by its name, or by one link to that name. By
+  any other name, it counts as that file.
 - A refused log leaves an existing picture alone.

@@ -12,7 +12,7 @@ ask for one.
 
 | Option | Meaning |
 |-|-|
-| `-o FILE` | Save the picture, and don't print it. It won't replace a log. |
+| `-o FILE` | Save the picture, and don't print it. An existing file is replaced only if it's empty or begins with `<svg`. |
 | `--overs N` | The most overs in an innings, up to 1,000. **It's 20 unless you say**, and the required rate and the result depend on it. |
 | `--wickets N` | How many wickets end an innings, up to the default of 10. |
 | `--chart NAME` | Draw only `score`, `chase`, `overs`, `partnerships` or `scorecard`. Repeat it for several. The scorecard is drawn only when it's named, below the others. |
@@ -20,6 +20,10 @@ ask for one.
 
 It exits with 1 for a mistake in the log, 2 for a bad option or a file that can't be read, and 3 if
 the picture can't be written.
+
+So that no log is lost, whatever its format, `-o` leaves any other file alone, and exits with 2. What
+counts is what the file holds once the whole input has been read. A stream, such as `/dev/stdout` or
+a named pipe, is written to as it is.
 
 ## The log
 

@@ -1,5 +1,6 @@
 // The command, which reads a log and prints or saves its picture. Only this module uses ports.
 import cli
+import file_details
 import io
 import system
 import ./ball_log
@@ -21,21 +22,39 @@ data Options {
 
 Options is cli.Cli { log as "LOG", out as "-o --out", charts as "--chart" }
 
-type Failure = out_is_log | bad_log(Text) | read_failed(Text) | write_failed(Text)
+type Failure = bad_out(Text) | bad_log(Text) | read_failed(Text) | write_failed(Text)
 
-// The picture is saved only where no log was found once the whole input had been read, since a
-// pipeline may write one until then. Nothing else changes a file.
+// The picture is saved only if nothing to keep was found there once the whole input had been read,
+// since a pipeline may write a log until then. Nothing else changes a file.
 claim before io.save_or_print(out, _) {
   if out is some(path) {
-    read_log returned _ and after read_log(_) returned _ { holds_log(path) returned false }
+    read_log returned _ and after read_log(_) returned _ { reason_to_keep(path) returned none }
   }
 }
 
 claim never uses files except [files.read, io.save_or_print]
 
-// A log is known by what it holds, since one that's piped in has no name to compare.
-fn holds_log(path: Path) -> Bool {
-  io.stat(path)?.kind == :file and ball_log.has_header(io.read(path).utf8_lossy())
+fn is_stream_name(name: [u8]) -> Bool {
+  if name == "/dev/stdin" or name == "/dev/stdout" or name == "/dev/stderr" { return true }
+  (folder, number) = name.cut_last('/')
+  (folder == "/dev/fd" or folder == "/proc/self/fd") and number?.parse_digits(10) is not none
+}
+
+// A stream that the shell has sent to a file looks like that file, so it's known by its name.
+fn is_stream(path: Path) -> Bool {
+  is_stream_name(path.display())
+    or (file_details.metadata(path, follow: false)?.kind == :link
+      and is_stream_name(file_details.link_target(path)))
+}
+
+// Returns why the picture can't be written here. Logs can't all be recognized, so only an empty
+// file or a picture is replaced. A stream replaces nothing, but isn't let into a known log.
+fn reason_to_keep(path: Path) -> Text? {
+  if io.stat(path)?.kind != :file { return none }
+  contents = io.read(path)
+  if ball_log.has_header(contents.utf8_lossy()) { return "--out is a log" }
+  if contents.is_empty() or contents.starts_with("<svg") or is_stream(path) { return none }
+  "--out isn't empty and doesn't begin with <svg, so it's left alone"
 }
 
 fn read_log(options: Options) -> Text {
@@ -45,8 +64,8 @@ fn read_log(options: Options) -> Text {
 
 fn check_out(options: Options) {
   out = options.out else return
-  is_log = holds_log(out.path()) catch e { fail Failure.write_failed("{e}") }
-  if is_log { fail Failure.out_is_log }
+  reason = reason_to_keep(out.path()) catch e { fail Failure.write_failed("{e}") }
+  if reason is some(message) { fail Failure.bad_out(message) }
 }
 
 fn picture_for(options: Options) -> Text {
@@ -80,7 +99,7 @@ fn main() -> u8 {
   options = cli.read<Options>("innings") catch e { return cli.report(e) }
   run(options) catch failure {
     return match failure {
-      :out_is_log => report_error(2, "--out is a log")
+      :bad_out(message) => report_error(2, message)
       :bad_log(message) => report_error(1, message)
       :read_failed(message) => report_error(2, message)
       :write_failed(message) => report_error(3, "the picture wasn't written: {message}")

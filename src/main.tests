@@ -120,6 +120,7 @@ test "no log is saved over, whichever one is being drawn" with scenarios {
     log,
     log + "\nFoxes,Gil,Fay,a mistake",
     "\u{feff}\r\nRuns, Team ,bowler,striker,non_striker,extras,call,dismissed\r\n",
+    log.lines().map(line => "<svg>,{line}").join("\n"),
   )
   first_over = log.cut_text("Foxes").0
   command = each("kept -o kept", "log -o kept", "-o kept")
@@ -169,8 +170,17 @@ test "a file is replaced just if it's empty or begins with <svg" (start: u8, res
   })
 }
 
-test "any other file is replaced" with scenarios {
-  before = each("", "<svg xmlns='http://www.w3.org/2000/svg'/>", "team,runs\n", "a \"quote")
+test "any other file is left alone" with scenarios {
+  before = each("team,runs\n", "a \"quote", "\n")
+  with_tool(() => {
+    write_file("match.svg", before)
+    expect run_command("log -o match.svg") == refused(2, not_a_picture)
+    expect read_file("match.svg") == before
+  })
+}
+
+test "an empty file or a picture is replaced" with scenarios {
+  before = each("", "<svg xmlns='http://www.w3.org/2000/svg'/>\n")
   with_tool(() => {
     write_file("match.svg", before)
     expect run_command("log -o match.svg") == CommandResult {}

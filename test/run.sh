@@ -43,15 +43,36 @@ done
 expect_text err '--out is a log'
 cmp log.csv match.csv
 
-# Any other file is replaced.
-echo 'not a log' > other.csv
-expect_exit 0 "$PROGRAM" -o other.csv < log.csv
-cmp printed.svg other.csv
+# Only an empty file or a picture is replaced, by any name.
+tr , ';' < log.csv | tee old.csv > kept.csv
+ln -s old.csv old_link.csv
+for name in old.csv old_link.csv; do
+  expect_exit 2 "$PROGRAM" log.csv -o $name
+  expect_text err "--out isn't empty"
+  expect_exit 2 sh -c '"$PROGRAM" log.csv -o "$0" >> old.csv' $name
+  cmp old.csv kept.csv
+done
+
+for before in '' '<svg/>'; do
+  printf "$before" > other.svg
+  expect_exit 0 "$PROGRAM" -o other.svg < log.csv
+  cmp printed.svg other.svg
+done
 
 # A stream is written to, and never read.
 expect_exit 0 "$PROGRAM" log.csv -o /dev/stdout
 cmp printed.svg out
 "$PROGRAM" log.csv -o /dev/stdout | cmp printed.svg -
+
+# It's still a stream when it's sent to a file, though it can't be added to a log.
+ln -s /dev/stdout stream
+for name in /dev/stdout /dev/stderr /dev/fd/1 stream; do
+  { echo '<html>'; "$PROGRAM" log.csv -o $name; } > page.html 2>&1
+  { echo '<html>'; cat printed.svg; } | cmp page.html -
+done
+
+expect_exit 2 sh -c '"$PROGRAM" log.csv -o /dev/stdout >> match.csv'
+cmp log.csv match.csv
 
 # An --out that can't even be looked at is a failure to write.
 ln -s loop loop
