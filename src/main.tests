@@ -548,3 +548,48 @@ test "--best-stands has to be from 1 to 10" with scenarios {
       == refused(2, "--best-stands {problem} (see --help)")
   })
 }
+
+const owls_make_six = """
+  team,striker,non_striker,runs,extras,call,dismissed
+  Owls,Ann,Bea,6,0,,
+  Owls,Ann,Bea,0,0,,Ann
+  Owls,Cat,Bea,0,0,,Cat
+  """
+
+test "--all-out gives a result when a batter has retired hurt" with scenarios {
+  (chase, headline, score) = each(
+    ("Foxes,Eve,Fay,1,0,,\nFoxes,Gil,Fay,0,0,,Gil\n", "Owls won by 5 runs", "1/1"),
+    ("Foxes,Eve,Fay,6,0,,\nFoxes,Gil,Fay,0,0,,Gil\n", "Match tied", "6/1"),
+    ("Foxes,Eve,Fay,6,0,,\nFoxes,Gil,Fay,1,0,,\n", "Foxes won by 2 wickets", "7/0"),
+  )
+  picture = """
+    <svg xmlns='http://www.w3.org/2000/svg' width='1200' height='188' viewBox='0 0 1200 188' font-family='Helvetica, Arial, sans-serif'>
+    <title>{headline}</title>
+    <rect x='0' y='0' width='1200' height='188' rx='0' fill='#0b1624'/>
+    <g transform='translate(16 16)'>
+    <g transform='translate(0 0)'>
+    <rect x='0' y='0' width='1168' height='156' rx='14' fill='#142336'/>
+    <g transform='translate(24 24)'>
+    <text x='560' y='26' font-size='30' font-weight='700' fill='#f3f6fa' text-anchor='middle'>{headline}</text>
+    <g transform='translate(0 54)'>
+    <rect x='0' y='0' width='6' height='54' rx='3' fill='#45b5f5'/>
+    <text x='20' y='24' font-size='24' font-weight='700' fill='#f3f6fa' text-anchor='start'>Owls</text>
+    <text x='20' y='48' font-size='15' font-weight='400' fill='#9db0c6' text-anchor='start'>0.3 of 20 overs · 0 extras</text>
+    <text x='540' y='44' font-size='48' font-weight='700' fill='#45b5f5' text-anchor='end'>6/2</text>
+    </g>
+    <g transform='translate(580 54)'>
+    <rect x='0' y='0' width='6' height='54' rx='3' fill='#ffb627'/>
+    <text x='20' y='24' font-size='24' font-weight='700' fill='#f3f6fa' text-anchor='start'>Foxes</text>
+    <text x='20' y='48' font-size='15' font-weight='400' fill='#9db0c6' text-anchor='start'>0.2 of 20 overs · 0 extras</text>
+    <text x='540' y='44' font-size='48' font-weight='700' fill='#ffb627' text-anchor='end'>{score}</text>
+    </g>
+    </g>
+    </g>
+    </g>
+    </svg>
+    """
+  with_tool(() => {
+    expect run_command("--wickets 2 --chart score --all-out", input: "{owls_make_six}\n{chase}")
+      == CommandResult { stdout: picture + "\n" }
+  })
+}
