@@ -30,7 +30,8 @@ spec fn are_rates_of(rates: [Rate?], game: Game, chase: [Delivery]) -> Bool {
   target = total_runs(game.first.deliveries) + 1
   rates.size == legal_balls(chase) + 1 and every ball, rate in rates {
     so_far = up_to_ball(ball, chase)
-    if dismissals(so_far) < game.format.wickets {
+    is_nobody_left = game.is_all_out and so_far.size == chase.size
+    if dismissals(so_far) < game.format.wickets and not is_nobody_left {
       is_rate_for(rate, target - total_runs(so_far), 6 * game.format.overs - ball)
     } else {
       rate is none
@@ -61,6 +62,15 @@ pub fn story_of(game: Game) -> Story {
     every ball, rate in result.rates {
       if rate is not none {
         is_open(game.format, [game.first], up_to_ball(ball, chase.deliveries))
+      }
+    }
+  }
+
+  // So a chase that has a result has no rate after its last delivery, however it came to an end.
+  claim if game.chase is some(chase) and game.outcome() is not :chasing(_, _) {
+    every ball, rate in result.rates {
+      if rate is not none {
+        up_to_ball(ball, chase.deliveries).size < chase.deliveries.size
       }
     }
   }

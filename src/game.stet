@@ -34,7 +34,15 @@ pub spec fn is_open(format: Format, earlier: [Innings], deliveries: [Delivery]) 
     and every first in earlier { total_runs(deliveries) <= total_runs(first.deliveries) }
 }
 
-pub data Game { format: Format, first: Innings, chase: Innings? = none }
+pub data Game {
+  format: Format,
+  first: Innings,
+  chase: Innings? = none,
+
+  // The last innings ended with its last delivery, because nobody was left to bat. The deliveries
+  // can't show that when a batter has retired hurt.
+  is_all_out: Bool = false,
+}
 
 pub fn Game.sides(self) -> List<(Innings, Side)> {
   var sides: List<(Innings, Side)> = [(@first, :first)]
@@ -49,6 +57,8 @@ pub fn Game.opponent_of(self, team: Str) -> Str {
 
 // A chase can follow an innings that was closed early.
 pub fn Game.has_target(self) -> Bool {
+  claim result == (@chase is not none or @is_all_out or not is_open(@format, [], @first.deliveries))
+
   @chase is not none or @format.ending(@first.score(), none) is not none
 }
 
@@ -61,10 +71,11 @@ pub type Outcome =
   | defended(runs: Int)
   | tied
 
-spec fn is_right(outcome: Outcome, format: Format, first: [Delivery], chase: [Delivery]) -> Bool {
-  lead = total_runs(first) - total_runs(chase)
+spec fn is_right(outcome: Outcome, game: Game, chase: [Delivery]) -> Bool {
+  format = game.format
+  lead = total_runs(game.first.deliveries) - total_runs(chase)
   balls = 6 * format.overs - legal_balls(chase)
-  can_bat_on = balls > 0 and dismissals(chase) < format.wickets
+  can_bat_on = balls > 0 and dismissals(chase) < format.wickets and not game.is_all_out
   match outcome {
     :no_chase => false
     :chasing(needed, left) => can_bat_on and lead >= 0 and needed == lead + 1 and left == balls
@@ -76,7 +87,7 @@ spec fn is_right(outcome: Outcome, format: Format, first: [Delivery], chase: [De
 
 pub fn Game.outcome(self) -> Outcome {
   claim match @chase {
-    some(chase) => is_right(result, @format, @first.deliveries, chase.deliveries)
+    some(chase) => is_right(result, self, chase.deliveries)
     none => result is :no_chase
   }
 
