@@ -18,7 +18,8 @@
 4. No ball is in two turning points.
 5. No bigger swing is passed over for a smaller one, unless it overlaps one that's already chosen.
 6. Every dismissal has its own marker, and nothing hides it.
-7. The screen never names the wrong winner, and never cuts both teams' names to the same words.
+7. The screen never names the wrong winner, with or without `--all-out`, and never cuts both teams'
+   names to the same words.
 8. A picture is never saved over a log, in any format.
 9. Batters' runs and the extras add up to the innings' total. So do bowlers' runs, byes, leg-byes
    and penalties, and bowlers' balls add up to its legal balls.
@@ -33,7 +34,10 @@
 
 - A log has one or two innings. The target is always one more than the first total, so there are no
   revised targets for rain.
-- An unfinished match is drawn as it stands. A first innings may stop early and still be chased.
+- Without `--all-out`, an unfinished match is drawn as it stands. A first innings may stop early and
+  still be chased.
+- `--all-out` is taken on trust, however few wickets have fallen. The last partnership is still
+  unbroken, and the picture's title has the result even when only the scorecard is drawn.
 - A log that only looks mistaken is drawn with no warning. A misspelled team begins a chase, and a
   dismissal whose row is there twice counts as two wickets.
 - A delivery is refused once its innings is out of overs or wickets, or has reached its target.

@@ -15,6 +15,7 @@ ask for one.
 | `-o FILE` | Save the picture, and don't print it. An existing file is replaced only if it's empty or begins with `<svg`. |
 | `--overs N` | The most overs in an innings, up to 1,000. **It's 20 unless you say**, and the required rate and the result depend on it. |
 | `--wickets N` | How many wickets end an innings, up to the default of 10. |
+| `--all-out` | The log's last innings ended with its last delivery, because nobody was left to bat. It gives no result for rain. |
 | `--chart NAME` | Draw only `score`, `chase`, `overs`, `partnerships` or `scorecard`. Repeat it for several. The scorecard is drawn only when it's named, below the others. |
 | `--best-stands N` | Give only each innings' N biggest partnerships a bar of their own, from 1 to 10. It changes no other chart. |
 
@@ -40,6 +41,21 @@ It's CSV, with a row for each delivery, in order of play. The chase begins where
   no-ball. Each is from 0 to 999, and a blank is 0.
 - `call` says what the extras are: `wide`, `no-ball`, `bye`, `leg-bye` or `penalty`.
 - `dismissed` names the striker or the non-striker, or is blank.
+
+## When nobody is left to bat
+
+The log can't say whether a batter who retired hurt will return, so an innings with wickets and
+balls in hand reads as still being played. `--all-out` says that the log's last innings ended with
+its last delivery, because nobody was left to bat.
+
+- A chase that's short of its target then loses by runs, or ties. A lone first innings has set its
+  target.
+- As after a last wicket, no rate is required after that delivery, and it's in no turning point.
+- No wicket or marker is added, and the scorecard is unchanged.
+- If the innings is already over, the option changes nothing.
+
+It gives no result for rain. The target is never revised, so don't use it for a match that was cut
+short.
 
 ## The scorecard
 

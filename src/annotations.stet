@@ -100,7 +100,18 @@ pub fn story_of(game: Game) -> Story {
 
   chase = game.chase else return Story {}
   scores = scores_by_ball(chase.deliveries)
-  rates = required_rates(scores, game.target(), game.format)
+  var rates = required_rates(scores, game.target(), game.format)
+
+  // If a wide or a no-ball ended the innings, it was still open after its last legal ball.
+  if game.is_all_out and chase.deliveries.last()?.call.is_legal != false {
+    rates[rates.size - 1] = none
+  }
+
+  prove every ball in 0..rates.size {
+    so_far = up_to_ball(ball, chase.deliveries)
+    so_far.size < chase.deliveries.size or so_far == chase.deliveries
+  }
+
   stretches = turning_points(rates, longest_stretch(game.format))
 
   // The picks don't overlap and none is empty, so sorting by their starts puts them end to end.

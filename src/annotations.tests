@@ -42,6 +42,22 @@ test "the ball that leaves a chase all out is no swing to it" {
   expect story.rates[5] is none
 }
 
+test "the delivery that leaves nobody to bat ends the rates as a last wicket does" {
+  last = each(hit(2), extra(:bye), extra(:wide), extra(:no_ball))
+  dots = List.filled(4, hit(0))
+  retired = Game {
+    format: Format { overs: 1, wickets: 1 },
+    first: Innings { team: "Owls", deliveries: [hit(2)] },
+    chase: Innings { team: "Foxes", deliveries: dots + [last] },
+    is_all_out: true,
+  }
+
+  run_out = Innings { team: "Foxes", deliveries: dots + [Delivery { ..last, dismissed: "Ann" }] }
+  story = story_of(retired)
+  expect story == story_of(Game { ..retired, chase: run_out, is_all_out: false })
+  expect story.swings.map(swing => swing.rate_change()) == ["Required rate rose from 3.00 to 9.00"]
+}
+
 test "the letters of narrow bands at the edge stay apart and inside the chart" {
   swings = [0, 1, 2].map(from => {
     Swing { stretch: Stretch { from, to: from + 1 }, before: 1, after: 2, runs: 0, wickets: 0 }

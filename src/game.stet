@@ -59,7 +59,7 @@ pub fn Game.opponent_of(self, team: Str) -> Str {
 pub fn Game.has_target(self) -> Bool {
   claim result == (@chase is not none or @is_all_out or not is_open(@format, [], @first.deliveries))
 
-  @chase is not none or @format.ending(@first.score(), none) is not none
+  @chase is not none or @is_all_out or @format.ending(@first.score(), none) is not none
 }
 
 pub fn Game.target(self) -> Int { @first.score().runs + 1 }
@@ -95,9 +95,9 @@ pub fn Game.outcome(self) -> Outcome {
   score = chase.score()
   needed = @target() - score.runs
   match @format.ending(score, @target()) {
-    none => :chasing(needed, @format.balls() - score.balls)
+    none if not @is_all_out => :chasing(needed, @format.balls() - score.balls)
     some(:target_reached) => :chased(@format.wickets - wickets_before_last_ball(chase))
-    some(:all_out | :out_of_overs) => if needed == 1 { :tied } else { :defended(needed - 1) }
+    none | some(:all_out | :out_of_overs) => if needed == 1 { :tied } else { :defended(needed - 1) }
   }
 }
 

@@ -5,7 +5,7 @@ import io
 import system
 import ./ball_log
 import ./best_stands { Limit }
-import ./game { Format, Overs, Wickets }
+import ./game { Format, Game, Overs, Wickets }
 import ./screen { Chart }
 
 // Draws a cricket match's results screen, as SVG, from a CSV log of its deliveries. The log's
@@ -16,8 +16,11 @@ data Options {
   out: cli.File?,         // save the picture here, and don't print it
   overs: Overs = 20,      // the most overs in an innings
   wickets: Wickets = 10,  // how many wickets end an innings
-  charts: List<Chart>,    // draw only this chart, and any others that are named
-  best_stands: Limit?,    // show each innings' N biggest partnerships, and the others as one bar
+  // the last innings ended with its last delivery, because nobody was left to bat,
+  // as when a batter has retired hurt. It gives no result for rain.
+  all_out: Bool,
+  charts: List<Chart>,  // draw only this chart, and any others that are named
+  best_stands: Limit?,  // show each innings' N biggest partnerships, and the others as one bar
 }
 
 Options is cli.Cli { log as "LOG", out as "-o --out", charts as "--chart" }
@@ -76,7 +79,7 @@ fn picture_for(options: Options) -> Text {
     fail Failure.bad_log("line {e.line}: {e.problem.message()}")
   }
 
-  screen.draw(played, charts, options.best_stands)
+  screen.draw(Game { ..played, is_all_out: options.all_out }, charts, options.best_stands)
 }
 
 fn run(options: Options) {

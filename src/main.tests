@@ -593,3 +593,14 @@ test "--all-out gives a result when a batter has retired hurt" with scenarios {
       == CommandResult { stdout: picture + "\n" }
   })
 }
+
+test "with --all-out, a lone first innings has set its target" with scenarios {
+  with_tool(() => {
+    expect run_command("", input: owls_make_six).stdout.contains(">Owls are batting first<")
+
+    picture = run_command("--all-out", input: owls_make_six).stdout
+    for words in ["Owls set a target of 7", "Target 7", "6/2"] {
+      expect picture.contains(">{words}</text>")
+    }
+  })
+}

@@ -90,3 +90,5 @@ expect_text err 'no such file or folder'
 expect_exit 0 "$PROGRAM" --help
 expect_text out usage
 expect_text out '--best-stands N'
+expect_text out '--all-out'
+expect_text out 'no result for rain'
