@@ -6,7 +6,7 @@ from collections import namedtuple
 from fractions import Fraction
 
 Ball = namedtuple("Ball", "team striker non_striker runs extras call dismissed bowler how fielder", defaults=["", "", ""])
-Match = namedtuple("Match", "first chase overs wickets")
+Match = namedtuple("Match", "first chase overs wickets all_out", defaults=[False])
 Score = namedtuple("Score", "runs extras wickets balls")
 TEAMS = ["Owls & <Co>", 'Foxes, "the"']
 
@@ -72,8 +72,19 @@ ODD_MATCHES = {
     "ten wickets outside the best stand": Match(
         [Ball(TEAMS[0], "Cat", "Dee", *SIX)] + written([STUMPED_OFF_WIDE] * 10, [], 20, 10).first, [], 20, 10,
     ),
+    "nobody left after a wide that levels the scores": written([SINGLE], [DOT, WIDE], 1, 10)._replace(all_out=True),
+    "nobody left before a legal ball": written([SIX], [WIDE], 1, 10)._replace(all_out=True),
     "the most overs": written([SIX] * 99 + [BOWLED], [SIX] * 40 + [BOWLED] + [DOT] * 30, 1000, 10),
 }
+
+
+def stopped_match(seed):
+    """Returns a random match, often cut short, whose last team has nobody left to bat."""
+    match, rng = random_match(seed), random.Random(f"stop {seed}")
+    last = "chase" if match.chase else "first"
+    balls = getattr(match, last)
+    kept = len(balls) if rng.random() < 0.3 else rng.randint(1, len(balls))
+    return match._replace(all_out=True, **{last: balls[:kept]})
 
 
 def batted(match):
@@ -93,7 +104,8 @@ def scores(balls):
 
 def has_ended(match, balls):
     score = scores(balls)[-1]
-    return score.balls == 6 * match.overs or score.wickets == match.wickets
+    is_nobody_left = match.all_out and balls is batted(match)[-1]
+    return score.balls == 6 * match.overs or score.wickets == match.wickets or is_nobody_left
 
 
 def counted(number, noun):
@@ -156,10 +168,11 @@ def scores_by_ball(balls):
 
 def required_rates(match):
     """Returns the rate in hundredths after each number of balls at which the chase is in reach."""
-    rates = {}
+    rates, final = {}, scores(match.chase)[-1]
     for score in scores_by_ball(match.chase) if match.chase else []:
         needed, left = total(match.first) + 1 - score.runs, 6 * match.overs - score.balls
-        if 0 < needed <= 6 * left and score.wickets < match.wickets:
+        is_nobody_left = match.all_out and score == final
+        if 0 < needed <= 6 * left and score.wickets < match.wickets and not is_nobody_left:
             rates[score.balls] = math.floor(Fraction(600 * needed, left) + Fraction(1, 2))
     return rates
 

@@ -372,6 +372,15 @@ def check_scorecards(match, rng):
     assert printed(bowled) == printed(match)
 
 
+def check_all_out_changes_nothing_else(match):
+    """It changes just the headline and the chase chart, and nothing at all once the innings is over."""
+    plain = match._replace(all_out=False)
+    options = ["--chart", "overs", "--chart", "partnerships", "--chart", "scorecard"]
+    assert printed(match, *options).split(b"</title>", 1)[1] == printed(plain, *options).split(b"</title>", 1)[1]
+    if model.has_ended(plain, batted(plain)[-1]) or total(plain.chase) > total(plain.first):
+        assert printed(match) == printed(plain)
+
+
 def check_outlines(picture):
     """Every line, band and marker is one that a viewer paints. Only a bar, which has no outline, can be empty."""
     for shape in picture.iter():
@@ -404,10 +413,13 @@ def check_match(match):
 
 matches = {f"seed {seed}": model.random_match(seed) for seed in range(300)} | model.ODD_MATCHES
 matches |= {f"quiet seed {seed}": model.quiet_match(seed) for seed in range(50)}
+matches |= {f"stopped seed {seed}": model.stopped_match(seed) for seed in range(300, 360)}
 for name, match in matches.items():
     try:
         check_match(match)
         check_scorecards(match, random.Random(name))
+        if match.all_out:
+            check_all_out_changes_nothing_else(match)
         for limit in [1, random.Random(name).randint(2, 10)]:
             check_best_stands(match, limit)
             check_best_stands_change_nothing_else(match, limit)
@@ -417,3 +429,6 @@ for name, match in matches.items():
 # The matches have to reach every kind of headline.
 for kind in ["batting first", "set a target", "need", "won by .* run", "won by .* wicket", "tied"]:
     assert any(re.search(kind, model.headline(match)) for match in matches.values()), kind
+
+for kind in ["set a target", "won by .* run", "won by .* wicket", "tied"]:
+    assert any(match.all_out and re.search(kind, model.headline(match)) for match in matches.values()), kind

@@ -37,6 +37,7 @@ def printed(match, *options):
     columns = len(Ball._fields) if match.first[0].bowler else Ball._fields.index("bowler")
     csv.writer(log).writerows(row[:columns] for row in [Ball._fields, *match.first, *match.chase])
     command = [os.environ["PROGRAM"], "--overs", str(match.overs), "--wickets", str(match.wickets), *options]
+    command += ["--all-out"] if match.all_out else []
     return subprocess.run(command, input=log.getvalue().encode(), stdout=subprocess.PIPE, check=True).stdout
 
 
