@@ -604,3 +604,56 @@ test "with --all-out, a lone first innings has set its target" with scenarios {
     }
   })
 }
+
+test "partners' names are whole when their line has room" with scenarios {
+  text = """
+    team,striker,non_striker,runs,extras,call,dismissed
+    Lions,Rahmanullah Gurbaz,Azmatullah Omarzai,4,0,,
+    Lions,Rahmanullah Gurbaz,Azmatullah Omarzai,0,1,wide,
+    """
+  picture = """
+    <svg xmlns='http://www.w3.org/2000/svg' width='1200' height='182' viewBox='0 0 1200 182' font-family='Helvetica, Arial, sans-serif'>
+    <title>Lions are batting first</title>
+    <rect x='0' y='0' width='1200' height='182' rx='0' fill='#0b1624'/>
+    <g transform='translate(16 16)'>
+    <g transform='translate(0 0)'>
+    <rect x='0' y='0' width='1168' height='150' rx='14' fill='#142336'/>
+    <g transform='translate(24 24)'>
+    <g transform='translate(0 0)'>
+    <text x='0' y='16' font-size='20' font-weight='700' fill='#f3f6fa' text-anchor='start'>Partnerships</text>
+    <rect x='1056' y='4' width='12' height='12' rx='6' fill='#d92b45'/>
+    <text x='1074' y='15' font-size='13' font-weight='400' fill='#9db0c6' text-anchor='start'>Wicket</text>
+    <rect x='981' y='4' width='12' height='12' rx='2' fill='#dde5ee'/>
+    <text x='999' y='15' font-size='13' font-weight='400' fill='#9db0c6' text-anchor='start'>Extras</text>
+    <text x='805' y='15' font-size='13' font-weight='400' fill='#9db0c6' text-anchor='start'>Runs (balls), * unbroken</text>
+    </g>
+    <g transform='translate(0 36)'>
+    <g transform='translate(0 0)'>
+    <g transform='translate(0 0)'>
+    <text x='0' y='13' font-size='15' font-weight='700' fill='#45b5f5' text-anchor='start'>Lions</text>
+    </g>
+    <g transform='translate(0 24)'>
+    <g transform='translate(0 0)'>
+    <g class='partnership'><title>Rahmanullah Gurbaz and Azmatullah Omarzai: 5 runs</title>
+    <text x='30' y='12' font-size='13' fill='#9db0c6'><tspan fill='#45b5f5'>Rahmanullah Gurbaz 4</tspan> · <tspan fill='#8f86ff'>Azmatullah Omarzai 0</tspan> · <tspan fill='#dde5ee'>1 extra</tspan></text>
+    <line x1='30' y1='26' x2='440' y2='26' stroke='#273a52'/>
+    <rect x='30' y='19' width='328' height='14' rx='0' fill='#45b5f5'/>
+    <rect x='358' y='19' width='0' height='14' rx='0' fill='#8f86ff'/>
+    <rect x='358' y='19' width='82' height='14' rx='0' fill='#dde5ee'/>
+    <text x='494' y='32' font-size='17' font-weight='700' fill='#f3f6fa' text-anchor='end'>5*</text>
+    <text x='500' y='31' font-size='13' font-weight='400' fill='#9db0c6' text-anchor='start'>(1)</text>
+    </g>
+    </g>
+    </g>
+    </g>
+    </g>
+    </g>
+    </g>
+    </g>
+    </svg>
+    """
+  with_tool(() => {
+    expect run_command("--chart partnerships", input: text)
+      == CommandResult { stdout: picture + "\n" }
+  })
+}
