@@ -29,6 +29,45 @@ test "a bar's parts meet, and fill it" {
   }
 }
 
+// Returns the phrases above a pair's bar, as they're drawn.
+fn phrases_of(pair: Partnership) -> List<Text> {
+  shapes = bar(pair, :first, Scale { top: 1, step: 1, length: 1 }).text()
+  pieces = shapes.split_text("</tspan>").list()
+  pieces[..pieces.size - 1].map(piece => "{piece.cut_last('>').1 else ""}")
+}
+
+const syllables: List<Text> = ["Mohammad ", "W", "i", "an", "東京", "e\u{301}"]
+
+// Partners with the same syllable have names that begin alike.
+fn long_name(syllable: u8, count: u8, surname: Str) -> Text {
+  "{syllables[syllable % syllables.size].repeat(count % 40)}{surname}"
+}
+
+test "a name is cut only if the whole line wouldn't fit, and the line then fills its column" (
+  picks: (u8, u8),
+  counts: (u8, u8),
+  runs: (u16, u16),
+  extras: u16,
+) {
+  first = partnerships.Share { name: long_name(picks.0, counts.0, "Ali"), runs: runs.0 }
+  second = partnerships.Share { name: long_name(picks.1, counts.1, "Omar"), runs: runs.1 }
+  var whole: List<Text> = ["{first.name} {first.runs}", "{second.name} {second.runs}"]
+  if extras > 0 { whole.push(Int(extras).with_noun("extra")) }
+
+  // The line begins 30 px into a column of 540.
+  shown = phrases_of(Partnership { first, second, extras })
+  if svg.text_width(whole.join(" · "), 13) <= 510 {
+    expect shown == whole
+    return
+  }
+
+  // Each of two cuts may fall short by a letter and a space.
+  expect 510 - 2 * 24 <= svg.text_width(shown.join(" · "), 13) <= 510
+  expect shown[0].ends_with(" {first.runs}") and shown[1].ends_with(" {second.runs}")
+  expect shown[2..] == whole[2..]
+  expect shown[0].cut_last(' ').0 != shown[1].cut_last(' ').0
+}
+
 // An innings of partnerships that each end in a wicket, with these runs.
 fn bowled_out(team: Str, totals: [Runs]) -> Innings {
   Innings { team, deliveries: totals.flat_map(runs => [hit(runs), wicket()]) }
