@@ -72,6 +72,9 @@
 - A long name is cut short with an ellipsis. If what's left could be the other team, or the batter's
   partner, it's cut in the middle, and keeps the word that differs. Two batters who aren't in the
   same partnership may still look alike, and a bar's tooltip has their whole names.
+- On the partnership chart, a name is cut only if its whole line wouldn't fit the innings' column.
+  The partners then share the room equally, unless one needs less. Widths are estimated, on the wide
+  side, since the viewer chooses the font.
 - On the scorecard, a long name is told apart in that way from the one in its innings that's most
   like it. It may still look like another, and a line's tooltip has its whole names.
 - A right-to-left name is wrapped in Unicode's isolate marks, so that the figures beside it stay in

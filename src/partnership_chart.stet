@@ -15,8 +15,8 @@ import ./theme { Side, column_width }
 // A row has the wicket that ended the partnership on its left, and its total on its right.
 const bar_left = 30
 const bar_room = column_width - bar_left - 100
+const line_room = column_width - bar_left
 const row_height = 42
-const name_room = 125
 
 // This is less than a row, so that the chart is shorter even if there's just one other partnership.
 const others_height = 36
@@ -24,11 +24,12 @@ const others_height = 36
 // One part of a bar. Its words are above the bar, in the same color.
 data Part { words: Text, runs: Int, color: Text }
 
-fn parts_of(pair: Partnership, side: Side) -> List<Part> {
+// `shorten` is given a batter's name and their partner's.
+fn parts_of(pair: Partnership, side: Side, shorten: fn(Str, Str) -> Text) -> List<Part> {
   var parts = List<Part>()
   batters = [(pair.first, pair.second, side.color), (pair.second, pair.first, side.partner_color)]
   for (share, partner, color) in batters {
-    words = "{names.fitted(share.name, partner.name, 13, name_room)} {share.runs}"
+    words = "{shorten(share.name, partner.name)} {share.runs}"
     parts.push(Part { words, runs: share.runs, color })
   }
 
@@ -38,6 +39,22 @@ fn parts_of(pair: Partnership, side: Side) -> List<Part> {
   }
 
   parts
+}
+
+fn words_width(parts: [Part]) -> Int {
+  svg.text_width(parts.map(part => part.words).join(svg.phrase_separator), 13)
+}
+
+// Names are cut only if the whole line wouldn't fit. They then share the room that the figures
+// leave, and one that needs less than half gives the rest to the other.
+fn fitted_parts(pair: Partnership, side: Side) -> List<Part> {
+  whole = parts_of(pair, side, (name, _) => isolated(name))
+  if words_width(whole) <= line_room { return whole }
+
+  room = line_room - words_width(parts_of(pair, side, (_, _) => ""))
+  shorter = min(svg.text_width(pair.first.name, 13), svg.text_width(pair.second.name, 13))
+  name_room = max(room / 2, room - shorter)
+  parts_of(pair, side, (name, partner) => names.fitted(name, partner, 13, name_room))
 }
 
 // The line behind a bar.
@@ -51,7 +68,7 @@ fn figures(total: Str, balls: Int) -> List<Html> {
 }
 
 fn bar(pair: Partnership, side: Side, scale: Scale) -> Html {
-  parts = parts_of(pair, side)
+  parts = fitted_parts(pair, side)
   var shapes: List<Html> = [
     svg.colored_text(bar_left, 12, parts.map(part => (part.words, part.color))),
     track(),

@@ -36,6 +36,20 @@ fn phrases_of(pair: Partnership) -> List<Text> {
   pieces[..pieces.size - 1].map(piece => "{piece.cut_last('>').1 else ""}")
 }
 
+test "a name gets all the room that its partner's leaves, to the last pixel" {
+  rizwan = partnerships.Share { name: "Mohammad Rizwan", runs: 4 }
+  vaas = partnerships.Share { name: "Warnakulasuriya Patabendige Ushantha Joseph Chaminda Vaas" }
+  expect phrases_of(Partnership { first: vaas, second: rizwan })
+    == ["Warnakulasuriya Patabendige Ushantha Joseph… 0", "Mohammad Rizwan 4"]
+
+  // With 71 of these letters, the line is 510 px wide.
+  for count in [71, 72] {
+    narrow = partnerships.Share { name: "i".repeat(count) }
+    expect phrases_of(Partnership { first: rizwan, second: narrow })[1].contains("…")
+      == (count > 71)
+  }
+}
+
 const syllables: List<Text> = ["Mohammad ", "W", "i", "an", "東京", "e\u{301}"]
 
 // Partners with the same syllable have names that begin alike.

@@ -24,11 +24,13 @@ pub fn text(x: Int, y: Int, words: Str, font: Font = Font {}) -> Html {
   "<text x='{x}' y='{y}' font-size='{font.size}' font-weight='{weight}' fill='{font.color}' text-anchor='{font.anchor.name}'>{words}</text>\n"
 }
 
+pub const phrase_separator = " · "
+
 // Sets phrases on one line, each in its own color.
 pub fn colored_text(x: Int, y: Int, phrases: [(Text, Text)]) -> Html {
   var spans = List<Html>()
   for at, (words, color) in phrases {
-    if at > 0 { spans.push(" · ") }
+    if at > 0 { spans.push("{phrase_separator}") }
     spans.push("<tspan fill='{color}'>{words}</tspan>")
   }
 
