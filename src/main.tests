@@ -266,6 +266,23 @@ test "the scorecard says who scored the runs and who took the wickets" with scen
   })
 }
 
+test "a bowler's wicket may have penalty runs, and a run-out may have byes" with scenarios {
+  text = """
+    team,striker,non_striker,runs,extras,call,dismissed,bowler,how,fielder
+    Owls,Ann,Bea,0,5,penalty,Ann,Kim,bowled,
+    Owls,Cat,Bea,0,1,bye,Cat,Kim,run-out,Joy
+    """
+  with_tool(() => {
+    picture = saved_scorecard(text)
+    expect rows(picture, "batter") == [
+      "Ann|b Kim|5/1|0|1|0|0|0.00",
+      "Bea|not out|0|0|0|0|–",
+      "Cat|run out (Joy)|6/2|0|1|0|0|0.00",
+    ]
+    expect rows(picture, "total") == ["Total|0.2 overs|6/2"]
+  })
+}
+
 test "a log without bowlers has just a batting card" with scenarios {
   text = """
     team,striker,non_striker,runs,extras,call,dismissed
@@ -302,6 +319,10 @@ test "a mistake in the bowling columns is refused only for the scorecard" with s
     (
       opening + "Owls,Ann,Bea,0,1,no-ball,Ann,Kim,bowled,\n",
       "line 3: a bowler's wicket can't come off a no-ball",
+    ),
+    (
+      opening + "Owls,Ann,Bea,0,4,leg-bye,Ann,Kim,bowled,\n",
+      "line 3: a bowler's wicket can't have byes or leg-byes",
     ),
     (opening + "Owls,Ann,Bea,0,0,,Ann,Kim,caught,\n", "line 3: caught and stumped need a fielder"),
     (
