@@ -158,6 +158,14 @@ fn read_delivery(row: Row, has_bowling: Bool) -> Delivery {
     (bowling.how is none) == (result.dismissed is none)
   }
 
+  // The ball is dead once a bowler has taken a wicket, so the only runs are ones that are awarded.
+  claim if succeeds and result.bowling?.how is some(how) and how is not :run_out(_) | :other {
+    result.dismissed == result.striker
+      and result.runs == 0
+      and (result.call is :fair | :penalty
+        or (result.call is :wide and how is :stumped(_) | :hit_wicket))
+  }
+
   word = cell(row, "call").lower_ascii()
   var delivery = Delivery {
     striker: read_name(row, "striker"),
