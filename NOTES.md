@@ -47,8 +47,8 @@
   - only some of `bowler`, `how` and `fielder`, a blank bowler, or an unknown `how`
   - a dismissal without `how`, or `how` or a fielder without a dismissal
   - caught or stumped without a fielder, or a fielder with any other `how` but run-out
-  - a bowler's wicket that dismisses the non-striker, has runs off the bat, or comes off a no-ball,
-    or off a wide unless it's stumped or hit-wicket
+  - a bowler's wicket that dismisses the non-striker, has runs off the bat, byes or leg-byes, or
+    comes off a no-ball, or off a wide unless it's stumped or hit-wicket
 - The log's columns can be in any order, and others are ignored. One that's read can't be there
   twice. Case matters only in names, and spaces around a cell are dropped.
 - A delivery has one call and at most one dismissal. A no-ball with byes is a `no-ball`, and penalty

@@ -79,8 +79,8 @@ Every row has a `bowler`, and every dismissal has a `how`:
 | `run-out` | optional | run out (Joy), or run out | no |
 | `other` | | out | no |
 
-A bowler's wicket has to be the striker's, with no runs off the bat. It can't come off a no-ball, or
-off a wide unless it's `stumped` or `hit-wicket`.
+A bowler's wicket has to be the striker's, with no runs off the bat, byes or leg-byes, though it may
+have penalty runs. It can't come off a no-ball, or off a wide unless it's `stumped` or `hit-wicket`.
 
 The log can't tell an all-run four from a boundary, so any four or six off the bat counts as one.
 Nor can it tell byes within a no-ball, so they count as no-balls and are charged to the bowler.

@@ -33,6 +33,7 @@ pub type Problem =
   | fielder_unwanted
   | wicket_of_non_striker
   | wicket_with_runs
+  | wicket_with_byes
   | wicket_off_no_ball
   | wicket_off_wide
   | third_innings
@@ -59,6 +60,7 @@ pub fn Problem.message(self) -> Text {
     :fielder_unwanted => "only a batter who's caught, stumped or run out has a fielder"
     :wicket_of_non_striker => "a bowler's wicket can't dismiss the non-striker"
     :wicket_with_runs => "a bowler's wicket can't have runs off the bat"
+    :wicket_with_byes => "a bowler's wicket can't have byes or leg-byes"
     :wicket_off_no_ball => "a bowler's wicket can't come off a no-ball"
     :wicket_off_wide => "a bowler's wicket off a wide has to be stumped or hit-wicket"
     :third_innings => "this would begin a third innings"
@@ -136,6 +138,7 @@ fn contradiction_of_how(how: How?, delivery: Delivery) -> Problem? {
   if not way.is_bowlers_wicket() { return none }
   if delivery.dismissed != delivery.striker { return :wicket_of_non_striker }
   if delivery.runs > 0 { return :wicket_with_runs }
+  if delivery.call is :bye | :leg_bye { return :wicket_with_byes }
   if delivery.call is :no_ball { return :wicket_off_no_ball }
   if delivery.call is :wide and way is not :stumped(_) | :hit_wicket { return :wicket_off_wide }
   none

@@ -185,12 +185,13 @@ expect bowling_problem("0,0,,Ann,Kim,{each("caught", "stumped")},") == :fielder_
 expect bowling_problem("0,0,,Ann,Kim,{each("bowled", "lbw", "hit-wicket", "other")},Joy")
   == :fielder_unwanted
 
-test "a bowler's wicket is the striker's, with no runs off the bat and no no-ball" {
+test "a bowler's wicket is the striker's, with no runs off the bat, no byes and no no-ball" {
   how = each("bowled,", "caught,Joy", "lbw,", "stumped,Joy", "hit-wicket,")
   expect bowling_problem("0,0,,Bea,Kim,{how}") == :wicket_of_non_striker
   expect bowling_problem("1,0,,Ann,Kim,{how}") == :wicket_with_runs
   expect bowling_problem("0,1,no-ball,Ann,Kim,{how}") == :wicket_off_no_ball
-  expect bowling_problem("0,1,{each("bye", "leg-bye", "penalty")},Ann,Kim,{how}") is none
+  expect bowling_problem("0,1,{each("bye", "leg-bye")},Ann,Kim,{how}") == :wicket_with_byes
+  expect bowling_problem("0,1,penalty,Ann,Kim,{how}") is none
 }
 
 test "off a wide, a bowler's wicket is stumped or hit-wicket" {
@@ -200,7 +201,7 @@ test "off a wide, a bowler's wicket is stumped or hit-wicket" {
 }
 
 test "any other wicket can be either batter's, off any delivery" {
-  delivery = each("2,0,", "0,1,wide", "1,1,no-ball")
+  delivery = each("2,0,", "0,1,wide", "1,1,no-ball", "0,1,bye", "0,4,leg-bye", "0,5,penalty")
   how = each("run-out,", "run-out,Joy", "other,")
   expect bowling_problem("{delivery},{each("Ann", "Bea")},Kim,{how}") is none
 }

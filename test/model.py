@@ -203,7 +203,7 @@ BOWLERS_WICKETS = list(WAYS_OUT)[:5]
 
 
 def possible_ways_out(ball):
-    if ball.dismissed != ball.striker or ball.runs or ball.call == "no-ball":
+    if ball.dismissed != ball.striker or ball.runs or ball.call in ("no-ball", "bye", "leg-bye"):
         return ["run-out", "other"]
     return ["stumped", "hit-wicket", "run-out", "other"] if ball.call == "wide" else list(WAYS_OUT)
 
