@@ -2,11 +2,7 @@
 
 ## Open questions about the spec
 
-- `--best-stands` doesn't say what becomes of the partnerships that aren't chosen. Leaving them out
-  would break rules 2 and 6, so they share one last bar, with no names, and keep their markers. Is
-  that the look that's wanted?
-- That bar can be longer than any one partnership. The shared scale then grows to fit it, which
-  shortens the bars of both innings, even one that shows all of its partnerships. Is that all right?
+None.
 
 ## Rules that must always hold
 
@@ -51,8 +47,7 @@
     comes off a no-ball, or off a wide unless it's stumped or hit-wicket
 - The log's columns can be in any order, and others are ignored. One that's read can't be there
   twice. Case matters only in names, and spaces around a cell are dropped.
-- A delivery has one call and at most one dismissal. A no-ball with byes is a `no-ball`, and penalty
-  runs are written on a delivery.
+- A delivery has one call and at most one dismissal. A no-ball with byes is a `no-ball`.
 - A wide or a no-ball belongs with the next legal ball, so one after a sixth ball begins a new over.
 - A partnership ends at a dismissal, or when the pair changes without one. It's then shown as
   unbroken. A dismissed batter's name may appear again.

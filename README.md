@@ -12,7 +12,7 @@ ask for one.
 
 | Option | Meaning |
 |-|-|
-| `-o FILE` | Save the picture, and don't print it. An existing file is replaced only if it's empty or begins with `<svg`. |
+| `-o FILE` | Save the picture, and don't print it. It replaces only an empty file or a picture, as below. |
 | `--overs N` | The most overs in an innings, up to 1,000. **It's 20 unless you say**, and the required rate and the result depend on it. |
 | `--wickets N` | How many wickets end an innings, up to the default of 10. |
 | `--all-out` | The log's last innings ended with its last delivery, because nobody was left to bat. It gives no result for rain. |
@@ -22,9 +22,9 @@ ask for one.
 It exits with 1 for a mistake in the log, 2 for a bad option or a file that can't be read, and 3 if
 the picture can't be written.
 
-So that no log is lost, whatever its format, `-o` leaves any other file alone, and exits with 2. What
-counts is what the file holds once the whole input has been read. A stream, such as `/dev/stdout` or
-a named pipe, is written to as it is.
+So that no log is lost, whatever its format, `-o` replaces an existing file only if it's empty or
+begins with `<svg`. Any other is left alone, with exit 2. What counts is what the file holds once
+the whole input has been read. The rule isn't for streams, such as `/dev/stdout` or a named pipe.
 
 ## The log
 
@@ -41,6 +41,9 @@ It's CSV, with a row for each delivery, in order of play. The chase begins where
   no-ball. Each is from 0 to 999, and a blank is 0.
 - `call` says what the extras are: `wide`, `no-ball`, `bye`, `leg-bye` or `penalty`.
 - `dismissed` names the striker or the non-striker, or is blank.
+
+There's one limit: every row is a delivery. So penalty runs between balls, or a run-out before the
+ball, go on a real delivery's row.
 
 ## When nobody is left to bat
 
@@ -105,8 +108,8 @@ biggest that doesn't overlap it, and then a third. Rates above 36 an over are le
 
 The proofs cover the numbers and positions that the charts are drawn from. Reading the log's rows
 and the options is only tested, and so is drawing the SVG, with its words, its scales and the order
-of its rows. The proofs take `--overs` and `--wickets` as given, so a wrong one can give a wrong
-rate or result.
+of its rows. The proofs take `--overs`, `--wickets` and `--all-out` as given, so a wrong one can
+give a wrong rate or result.
 
 For any deliveries, these are proved:
 
@@ -121,7 +124,7 @@ For any deliveries, these are proved:
   or the required rate. A batter does face a no-ball, though not a wide.
 - **Falls of wicket.** Each dismissal has its own, in order, with the right batter, over and score.
 - **The required rate** is right to the nearest hundredth, at the start and after each legal ball.
-  There's none above 36 an over, or once the match is over.
+  There's none above 36 an over, or once the match is over, with or without `--all-out`.
 - **Turning points.** Each is the biggest swing that overlaps none picked before it, so no ball is
   in two. They're in order of play, with the right rates, runs and wickets. Which of two equal
   swings is picked, and which team a swing favors, are only tested.
@@ -136,24 +139,32 @@ For any deliveries, these are proved:
 - **Bowlers.** Each has the balls, runs and maidens of their own deliveries, and only the wickets
   that count for a bowler. If the log names bowlers, their balls add up to the innings' legal balls.
   Their runs, with the byes, leg-byes and penalties, add up to its total.
+- **A bowler's wicket** is read only if it's the striker's, has no runs off the bat, and comes off a
+  delivery that could give one, so never with byes or leg-byes. That every possible wicket is
+  accepted is only tested.
 - **Strike rate and economy** are rounded to the nearest hundredth, with halves up. Dividing the
   right figures for each is only tested.
-- **The result.** The winner, a tie and the margin, in runs or in wickets, are worked out right, and
-  a winning headline begins with the winner's name. The rest of the headline, including the margin
-  that it prints, is only tested.
+- **The result.** The winner, a tie and the margin, in runs or in wickets, are worked out right,
+  with or without `--all-out`, and so is whether a lone first innings has set its target. A winning
+  headline begins with the winner's name. The rest of the headline, including the margin that it
+  prints, is only tested.
 - **The end of an innings.** No innings goes on past its overs, its wickets or its target, and a
   delivery that could still have been bowled is never refused as too late.
 
-These are only tested too: refusing to save over a log, refusing the bowler's wickets that are ruled
-out above, cutting long names so that they can be told apart, keeping names off the scorecard's
-figures, and that the other charts ignore the three bowling columns. Arithmetic is checked for
-overflow at run time.
+It's also proved that nothing is saved until the whole input has been read, and `--out` has then
+passed its check. Which files pass is only tested. The check comes just before the save, so it can't
+see what another program writes in between.
 
-test/pictures.py draws 350 random matches and a few odd ones, and compares what it reads back with
+These are only tested too: cutting names only where it's needed on the partnership chart, cutting
+them so that they can be told apart, keeping names off the scorecard's figures, and that the other
+charts ignore the three bowling columns. Arithmetic is checked for overflow at run time.
+
+test/pictures.py draws 410 random matches and a few odd ones, and compares what it reads back with
 the plain model in test/model.py. It measures the bars, both score lines, the target, the rate's
 line, the shaded bands and the markers to the nearest pixel, against the picture's own axes where
 it has them. It also reads the scoreboard, the captions and every line of the scorecard, with and
 without bowlers. It reads the partnerships again with `--best-stands`, and checks that the option
-changes no other chart. It checks that no later shape covers a marker, and that each line and band
-is one that a viewer would paint. It reads the SVG and doesn't render it, so it can't see how a
-viewer's fonts fit.
+changes no other chart. Some matches have `--all-out`, which has to change only the headline and the
+chase chart, and nothing once the innings is over. It checks that no later shape covers a marker,
+and that each line and band is one that a viewer would paint. It reads the SVG and doesn't render
+it, so it can't see how a viewer's fonts fit.
