@@ -3,7 +3,7 @@ import markup
 import ./deliveries { Delivery, Score, balls_per_over, dismissals, legal_balls, total_runs }
 import ./game { Game, is_open }
 import ./names
-import ./required_rate { Rate, is_rate_for, rate_text, required_rates, scores_by_ball, up_to_ball }
+import ./required_rate { Rate, is_rate_for, rate_text, required_rates, stages_of, up_to_ball }
 import ./svg { Block, Font, Point, Rect }
 import ./theme { Side, chart_width }
 import ./turning_points {
@@ -30,7 +30,7 @@ spec fn are_rates_of(rates: [Rate?], game: Game, chase: [Delivery]) -> Bool {
   target = total_runs(game.first.deliveries) + 1
   rates.size == legal_balls(chase) + 1 and every ball, rate in rates {
     so_far = up_to_ball(ball, chase)
-    is_nobody_left = game.is_all_out and so_far.size == chase.size
+    is_nobody_left = game.is_nobody_left and so_far.size == chase.size
     if dismissals(so_far) < game.format.wickets and not is_nobody_left {
       is_rate_for(rate, target - total_runs(so_far), 6 * game.format.overs - ball)
     } else {
@@ -99,14 +99,8 @@ pub fn story_of(game: Game) -> Story {
   }
 
   chase = game.chase else return Story {}
-  scores = scores_by_ball(chase.deliveries)
-  var rates = required_rates(scores, game.target(), game.format)
-
-  // If a wide or a no-ball ended the innings, it was still open after its last legal ball.
-  if game.is_all_out and chase.deliveries.last()?.call.is_legal != false {
-    rates[rates.size - 1] = none
-  }
-
+  stages = stages_of(chase.deliveries)
+  rates = required_rates(game, stages)
   prove every ball in 0..rates.size {
     so_far = up_to_ball(ball, chase.deliveries)
     so_far.size < chase.deliveries.size or so_far == chase.deliveries
@@ -128,8 +122,8 @@ pub fn story_of(game: Game) -> Story {
     stretch,
     before: rates[stretch.from] else panic("a turning point begins with a rate"),
     after: rates[stretch.to] else panic("a turning point ends with a rate"),
-    runs: scores[stretch.to].runs - scores[stretch.from].runs,
-    wickets: scores[stretch.to].wickets - scores[stretch.from].wickets,
+    runs: stages[stretch.to].score.runs - stages[stretch.from].score.runs,
+    wickets: stages[stretch.to].score.wickets - stages[stretch.from].score.wickets,
   })
 
   prove swings.map(swing => swing.stretch) == in_order

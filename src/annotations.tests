@@ -49,12 +49,12 @@ test "the delivery that leaves nobody to bat ends the rates as a last wicket doe
     format: Format { overs: 1, wickets: 1 },
     first: Innings { team: "Owls", deliveries: [hit(2)] },
     chase: Innings { team: "Foxes", deliveries: dots + [last] },
-    is_all_out: true,
+    is_nobody_left: true,
   }
 
   run_out = Innings { team: "Foxes", deliveries: dots + [Delivery { ..last, dismissed: "Ann" }] }
   story = story_of(retired)
-  expect story == story_of(Game { ..retired, chase: run_out, is_all_out: false })
+  expect story == story_of(Game { ..retired, chase: run_out, is_nobody_left: false })
   expect story.swings.map(swing => swing.rate_change()) == ["Required rate rose from 3.00 to 9.00"]
 }
 

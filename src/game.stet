@@ -15,10 +15,11 @@ pub fn Format.balls(self) -> Int { @overs * balls_per_over }
 
 pub type Ending = target_reached | all_out | out_of_overs
 
-// Returns none while the innings can go on. Only a chase has a target.
-pub fn Format.ending(self, score: Score, target: Int?) -> Ending? {
+// Says why an innings is over, or returns none while it can go on. Only a chase has a target. A
+// team is all out when it has lost its last wicket, or has nobody left to bat for another reason.
+pub fn Format.ending(self, score: Score, target: Int?, is_nobody_left: Bool = false) -> Ending? {
   if target is some(runs) and score.runs >= runs { return :target_reached }
-  if score.wickets >= @wickets { return :all_out }
+  if score.wickets >= @wickets or is_nobody_left { return :all_out }
   if score.balls >= @balls() { return :out_of_overs }
   none
 }
@@ -39,9 +40,9 @@ pub data Game {
   first: Innings,
   chase: Innings? = none,
 
-  // The last innings ended with its last delivery, because nobody was left to bat. The deliveries
-  // can't show that when a batter has retired hurt.
-  is_all_out: Bool = false,
+  // Nobody was left to bat after the log's last delivery. The deliveries can't show that when a
+  // batter has retired hurt.
+  is_nobody_left: Bool = false,
 }
 
 pub fn Game.sides(self) -> List<(Innings, Side)> {
@@ -57,9 +58,10 @@ pub fn Game.opponent_of(self, team: Str) -> Str {
 
 // A chase can follow an innings that was closed early.
 pub fn Game.has_target(self) -> Bool {
-  claim result == (@chase is not none or @is_all_out or not is_open(@format, [], @first.deliveries))
+  claim result
+    == (@chase is not none or @is_nobody_left or not is_open(@format, [], @first.deliveries))
 
-  @chase is not none or @is_all_out or @format.ending(@first.score(), none) is not none
+  @chase is not none or @format.ending(@first.score(), none, @is_nobody_left) is not none
 }
 
 pub fn Game.target(self) -> Int { @first.score().runs + 1 }
@@ -75,7 +77,7 @@ spec fn is_right(outcome: Outcome, game: Game, chase: [Delivery]) -> Bool {
   format = game.format
   lead = total_runs(game.first.deliveries) - total_runs(chase)
   balls = 6 * format.overs - legal_balls(chase)
-  can_bat_on = balls > 0 and dismissals(chase) < format.wickets and not game.is_all_out
+  can_bat_on = balls > 0 and dismissals(chase) < format.wickets and not game.is_nobody_left
   match outcome {
     :no_chase => false
     :chasing(needed, left) => can_bat_on and lead >= 0 and needed == lead + 1 and left == balls
@@ -94,10 +96,10 @@ pub fn Game.outcome(self) -> Outcome {
   chase = @chase else return :no_chase
   score = chase.score()
   needed = @target() - score.runs
-  match @format.ending(score, @target()) {
-    none if not @is_all_out => :chasing(needed, @format.balls() - score.balls)
+  match @format.ending(score, @target(), @is_nobody_left) {
+    none => :chasing(needed, @format.balls() - score.balls)
     some(:target_reached) => :chased(@format.wickets - wickets_before_last_ball(chase))
-    none | some(:all_out | :out_of_overs) => if needed == 1 { :tied } else { :defended(needed - 1) }
+    some(:all_out | :out_of_overs) => if needed == 1 { :tied } else { :defended(needed - 1) }
   }
 }
 

@@ -79,7 +79,7 @@ fn picture_for(options: Options) -> Text {
     fail Failure.bad_log("line {e.line}: {e.problem.message()}")
   }
 
-  screen.draw(Game { ..played, is_all_out: options.all_out }, charts, options.best_stands)
+  screen.draw(Game { ..played, is_nobody_left: options.all_out }, charts, options.best_stands)
 }
 
 fn run(options: Options) {

@@ -1,6 +1,6 @@
 // The rate that a chase needs, after each of its legal balls.
 import ./deliveries { Delivery, Score, balls_per_over, is_score_of, legal_balls }
-import ./game { Format }
+import ./game { Game }
 
 // Runs per over, in hundredths. A six from every ball is 36 an over.
 pub type Rate = Int where 0 <= it <= 3600
@@ -32,27 +32,40 @@ pub spec fn up_to_ball(ball: Int, deliveries: [Delivery]) -> [Delivery] {
   if legal_balls(earlier) >= ball { up_to_ball(ball, earlier) } else { deliveries }
 }
 
-// Returns the score at the start and just after each legal ball, so a wide or a no-ball goes with
-// the ball that's bowled in its place.
-pub fn scores_by_ball(deliveries: [Delivery]) -> List<Score> {
-  claim result.size == legal_balls(deliveries) + 1
-  claim every balls, score in result { score.balls == balls }
-  claim every balls, score in result { is_score_of(score, up_to_ball(balls, deliveries)) }
+// The chase at its start, or just after a legal ball. It's final if no delivery follows it, not
+// even a wide or a no-ball.
+pub data Stage { score: Score, is_final: Bool }
 
-  var score = Score {}
-  var scores: List<Score> = [score]
-  for delivery in deliveries {
-    score.add(delivery)
-    if delivery.call.is_legal { scores.push(score) }
+// There's a stage for each number of legal balls, so a wide or a no-ball goes with the ball that's
+// bowled in its place.
+pub fn stages_of(deliveries: [Delivery]) -> List<Stage> {
+  claim result.size == legal_balls(deliveries) + 1
+  claim every balls, stage in result { stage.score.balls == balls }
+  claim every balls, stage in result { is_score_of(stage.score, up_to_ball(balls, deliveries)) }
+  claim every balls, stage in result {
+    stage.is_final == (up_to_ball(balls, deliveries).size == deliveries.size)
   }
 
-  scores
+  var score = Score {}
+  var stages: List<Stage> = [Stage { score, is_final: deliveries.is_empty() }]
+  for at, delivery in deliveries {
+    score.add(delivery)
+    if delivery.call.is_legal {
+      stages.push(Stage { score, is_final: at + 1 == deliveries.size })
+    }
+  }
+
+  stages
 }
 
-// No rate is required of an innings that has ended.
-pub fn required_rates(scores: [Score], target: Int, format: Format) -> List<Rate?> {
-  scores.map(score => match format.ending(score, target) {
-    none => required_rate(target - score.runs, format.balls() - score.balls)
-    some(_) => none
+// No rate is required of a chase that has ended.
+pub fn required_rates(game: Game, stages: [Stage]) -> List<Rate?> {
+  (format, target) = (game.format, game.target())
+  stages.map(stage => {
+    is_nobody_left = game.is_nobody_left and stage.is_final
+    match format.ending(stage.score, target, is_nobody_left) {
+      none => required_rate(target - stage.score.runs, format.balls() - stage.score.balls)
+      some(_) => none
+    }
   })
 }
