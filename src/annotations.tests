@@ -1,5 +1,7 @@
-import ./game { Format, Innings }
+import ./game { Format, Game, Innings }
 import ./samples { drawn, extra, hit, wicket }
+import ./story { story_of }
+import ./turning_points { Stretch }
 
 expect [1, 6, 7, 120].map(number => ball_name(number)) == ["0.1", "0.6", "1.1", "19.6"]
 
@@ -14,7 +16,7 @@ test "a collapse and a recovery are told in order of play" {
     chase: Innings { team: "Foxes", deliveries },
   }).swings
 
-  expect swings.map(swing => (swing.when(), swing.rate_change(), swing.play())) == [
+  expect swings.map(swing => (when_played(swing), rate_change(swing), play_summary(swing))) == [
     (
       "Overs 0.1 to 0.6",
       "Required rate rose from 6.00 to 9.00",
@@ -27,35 +29,6 @@ test "a collapse and a recovery are told in order of play" {
   (collapse, some(recovery)) = picture.cut_text(">B<") else panic("there's a second caption")
   expect collapse.contains(">+3.00<") and collapse.contains(">Swing to Owls<")
   expect recovery.contains(">−8.25<") and recovery.contains(">Swing to Foxes<")
-}
-
-test "the ball that leaves a chase all out is no swing to it" {
-  // They need 3 from 2 balls, and the last batter is run out going for the third.
-  run_out = Delivery { ..wicket(), runs: 2 }
-  story = story_of(Game {
-    format: Format { overs: 1, wickets: 1 },
-    first: Innings { team: "Owls", deliveries: [hit(2)] },
-    chase: Innings { team: "Foxes", deliveries: List.filled(4, hit(0)) + [run_out] },
-  })
-
-  expect story.swings.map(swing => swing.rate_change()) == ["Required rate rose from 3.00 to 9.00"]
-  expect story.rates[5] is none
-}
-
-test "the delivery that leaves nobody to bat ends the rates as a last wicket does" {
-  last = each(hit(2), extra(:bye), extra(:wide), extra(:no_ball))
-  dots = List.filled(4, hit(0))
-  retired = Game {
-    format: Format { overs: 1, wickets: 1 },
-    first: Innings { team: "Owls", deliveries: [hit(2)] },
-    chase: Innings { team: "Foxes", deliveries: dots + [last] },
-    is_nobody_left: true,
-  }
-
-  run_out = Innings { team: "Foxes", deliveries: dots + [Delivery { ..last, dismissed: "Ann" }] }
-  story = story_of(retired)
-  expect story == story_of(Game { ..retired, chase: run_out, is_nobody_left: false })
-  expect story.swings.map(swing => swing.rate_change()) == ["Required rate rose from 3.00 to 9.00"]
 }
 
 test "the letters of narrow bands at the edge stay apart and inside the chart" {

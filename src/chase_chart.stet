@@ -8,6 +8,7 @@ import ./game { Game, Innings }
 import ./markers { Pin }
 import ./names
 import ./required_rate { Rate }
+import ./story { story_of }
 import ./svg { Block, Font, Point }
 import ./theme { Side, chart_width }
 
@@ -101,7 +102,7 @@ fn Plot.rate_line(self, rates: [Rate?]) -> Html {
 
 pub fn draw(game: Game) -> Block {
   plot = plot_for(game)
-  story = annotations.story_of(game)
+  story = story_of(game)
   has_rates = story.rates.any(rate => rate is not none)
   bottom = if has_rates { rate_baseline } else { baseline }
   var shapes: List<Html> = [
