@@ -3,6 +3,7 @@ import tasks
 import server/scenarios {
   CommandResult, read_file, read_file_bytes, run_command, start_command, write_file,
 }
+import ./expected { Bar }
 import ./samples { rows }
 
 const log = """
@@ -23,6 +24,13 @@ const log = """
 
 fn with_tool(scene: fn()) {
   scenarios.run(main, autostart: false, files: [("log", log)], scene)
+}
+
+// Returns the picture from a command that has to succeed, with no message.
+fn printed(options: Str, input: Str) -> Text {
+  ended = run_command(options, input)
+  expect ended == CommandResult { stdout: ended.stdout }
+  ended.stdout
 }
 
 fn refused(exit_code: u8, message: Str) -> CommandResult {
@@ -54,11 +62,11 @@ test "--chart chooses the cards and their order" with scenarios {
 
 test "files and streams give the same picture" with scenarios {
   with_tool(() => {
-    printed = run_command("", input: log)
-    expect printed.stdout.starts_with("<svg ")
-    expect run_command("log") == printed
+    picture = printed("", log)
+    expect picture.starts_with("<svg ")
+    expect run_command("log") == CommandResult { stdout: picture }
     expect run_command("log -o match.svg") == CommandResult {}
-    expect read_file("match.svg") == printed.stdout
+    expect read_file("match.svg") == picture
   })
 }
 
@@ -342,30 +350,11 @@ test "a mistake in the bowling columns is refused only for the scorecard" with s
   })
 }
 
-test "the score is drawn as it always was, whatever the bowling columns say" with scenarios {
-  picture = """
-    <svg xmlns='http://www.w3.org/2000/svg' width='1200' height='188' viewBox='0 0 1200 188' font-family='Helvetica, Arial, sans-serif'>
-    <title>Owls are batting first</title>
-    <rect x='0' y='0' width='1200' height='188' rx='0' fill='#0b1624'/>
-    <g transform='translate(16 16)'>
-    <g transform='translate(0 0)'>
-    <rect x='0' y='0' width='1168' height='156' rx='14' fill='#142336'/>
-    <g transform='translate(24 24)'>
-    <text x='560' y='26' font-size='30' font-weight='700' fill='#f3f6fa' text-anchor='middle'>Owls are batting first</text>
-    <g transform='translate(0 54)'>
-    <rect x='0' y='0' width='6' height='54' rx='3' fill='#45b5f5'/>
-    <text x='20' y='24' font-size='24' font-weight='700' fill='#f3f6fa' text-anchor='start'>Owls</text>
-    <text x='20' y='48' font-size='15' font-weight='400' fill='#9db0c6' text-anchor='start'>0.1 of 20 overs · 1 extra</text>
-    <text x='540' y='44' font-size='48' font-weight='700' fill='#45b5f5' text-anchor='end'>5/1</text>
-    </g>
-    </g>
-    </g>
-    </g>
-    </svg>
-    """
+test "the scoreboard counts a wicket that the scorecard would refuse" with scenarios {
   text = opening + "Owls,Ann,Bea,0,1,no-ball,Ann,Kim,bowled,\n"
+  owls = ("Owls", "5/1", "0.1 of 20 overs · 1 extra")
   with_tool(() => {
-    expect run_command("--chart score", input: text) == CommandResult { stdout: picture + "\n" }
+    expect printed("--chart score", text) == expected.scoreboard("Owls are batting first", [owls])
   })
 }
 
@@ -385,158 +374,55 @@ const one_stand_each = """
   Foxes,Fay,Eve,2,1,no-ball,
   """
 
-test "an innings within --best-stands is drawn as it always was" with scenarios {
-  picture = """
-    <svg xmlns='http://www.w3.org/2000/svg' width='1200' height='224' viewBox='0 0 1200 224' font-family='Helvetica, Arial, sans-serif'>
-    <title>Owls are batting first</title>
-    <rect x='0' y='0' width='1200' height='224' rx='0' fill='#0b1624'/>
-    <g transform='translate(16 16)'>
-    <g transform='translate(0 0)'>
-    <rect x='0' y='0' width='1168' height='192' rx='14' fill='#142336'/>
-    <g transform='translate(24 24)'>
-    <g transform='translate(0 0)'>
-    <text x='0' y='16' font-size='20' font-weight='700' fill='#f3f6fa' text-anchor='start'>Partnerships</text>
-    <rect x='1056' y='4' width='12' height='12' rx='6' fill='#d92b45'/>
-    <text x='1074' y='15' font-size='13' font-weight='400' fill='#9db0c6' text-anchor='start'>Wicket</text>
-    <rect x='981' y='4' width='12' height='12' rx='2' fill='#dde5ee'/>
-    <text x='999' y='15' font-size='13' font-weight='400' fill='#9db0c6' text-anchor='start'>Extras</text>
-    <text x='805' y='15' font-size='13' font-weight='400' fill='#9db0c6' text-anchor='start'>Runs (balls), * unbroken</text>
-    </g>
-    <g transform='translate(0 36)'>
-    <g transform='translate(0 0)'>
-    <g transform='translate(0 0)'>
-    <text x='0' y='13' font-size='15' font-weight='700' fill='#45b5f5' text-anchor='start'>Owls</text>
-    </g>
-    <g transform='translate(0 24)'>
-    <g transform='translate(0 0)'>
-    <g class='partnership'><title>Ann and Bea: 2 runs</title>
-    <text x='30' y='12' font-size='13' fill='#9db0c6'><tspan fill='#45b5f5'>Ann 1</tspan> · <tspan fill='#8f86ff'>Bea 0</tspan> · <tspan fill='#dde5ee'>1 extra</tspan></text>
-    <line x1='30' y1='26' x2='440' y2='26' stroke='#273a52'/>
-    <rect x='30' y='19' width='68' height='14' rx='0' fill='#45b5f5'/>
-    <rect x='98' y='19' width='0' height='14' rx='0' fill='#8f86ff'/>
-    <rect x='98' y='19' width='69' height='14' rx='0' fill='#dde5ee'/>
-    <text x='494' y='32' font-size='17' font-weight='700' fill='#f3f6fa' text-anchor='end'>2</text>
-    <text x='500' y='31' font-size='13' font-weight='400' fill='#9db0c6' text-anchor='start'>(2)</text>
-    </g>
-    <g class='wicket'><title>Bea out, 2/1</title>
-    <circle cx='10' cy='26' r='9' fill='#d92b45' stroke='#45b5f5' stroke-width='2'/>
-    <text x='10' y='30' font-size='11' font-weight='700' fill='#f3f6fa' text-anchor='middle'>1</text>
-    </g>
-    </g>
-    <g transform='translate(0 42)'>
-    <g class='partnership'><title>Cat and Ann: 6 runs</title>
-    <text x='30' y='12' font-size='13' fill='#9db0c6'><tspan fill='#45b5f5'>Cat 6</tspan> · <tspan fill='#8f86ff'>Ann 0</tspan></text>
-    <line x1='30' y1='26' x2='440' y2='26' stroke='#273a52'/>
-    <rect x='30' y='19' width='410' height='14' rx='0' fill='#45b5f5'/>
-    <rect x='440' y='19' width='0' height='14' rx='0' fill='#8f86ff'/>
-    <text x='494' y='32' font-size='17' font-weight='700' fill='#f3f6fa' text-anchor='end'>6*</text>
-    <text x='500' y='31' font-size='13' font-weight='400' fill='#9db0c6' text-anchor='start'>(1)</text>
-    </g>
-    </g>
-    </g>
-    </g>
-    </g>
-    </g>
-    </g>
-    </g>
-    </svg>
-    """
+test "an innings with no more partnerships than --best-stands has a bar for each" with scenarios {
+  broken = Bar {
+    tooltip: "Ann and Bea: 2 runs",
+    parts: [("Ann 1", 68), ("Bea 0", 0), ("1 extra", 69)],
+    total: "2",
+    balls: 2,
+    wicket: "Bea out, 2/1",
+  }
+
+  unbroken = Bar {
+    tooltip: "Cat and Ann: 6 runs",
+    parts: [("Cat 6", 410), ("Ann 0", 0)],
+    total: "6*",
+    balls: 1,
+  }
+
   with_tool(() => {
-    expect run_command("--chart partnerships --best-stands 2", input: two_stands)
-      == CommandResult { stdout: picture + "\n" }
+    expect printed("--chart partnerships --best-stands 2", two_stands)
+      == expected.partnerships("Owls are batting first", [("Owls", [broken, unbroken])])
   })
 }
 
 test "--best-stands counts each innings by itself" with scenarios {
-  picture = """
-    <svg xmlns='http://www.w3.org/2000/svg' width='1200' height='182' viewBox='0 0 1200 182' font-family='Helvetica, Arial, sans-serif'>
-    <title>Foxes need 3 runs from 119 balls</title>
-    <rect x='0' y='0' width='1200' height='182' rx='0' fill='#0b1624'/>
-    <g transform='translate(16 16)'>
-    <g transform='translate(0 0)'>
-    <rect x='0' y='0' width='1168' height='150' rx='14' fill='#142336'/>
-    <g transform='translate(24 24)'>
-    <g transform='translate(0 0)'>
-    <text x='0' y='16' font-size='20' font-weight='700' fill='#f3f6fa' text-anchor='start'>Partnerships</text>
-    <rect x='1056' y='4' width='12' height='12' rx='6' fill='#d92b45'/>
-    <text x='1074' y='15' font-size='13' font-weight='400' fill='#9db0c6' text-anchor='start'>Wicket</text>
-    <rect x='981' y='4' width='12' height='12' rx='2' fill='#dde5ee'/>
-    <text x='999' y='15' font-size='13' font-weight='400' fill='#9db0c6' text-anchor='start'>Extras</text>
-    <text x='805' y='15' font-size='13' font-weight='400' fill='#9db0c6' text-anchor='start'>Runs (balls), * unbroken</text>
-    </g>
-    <g transform='translate(0 36)'>
-    <g transform='translate(0 0)'>
-    <g transform='translate(0 0)'>
-    <text x='0' y='13' font-size='15' font-weight='700' fill='#45b5f5' text-anchor='start'>Owls</text>
-    </g>
-    <g transform='translate(0 24)'>
-    <g transform='translate(0 0)'>
-    <g class='partnership'><title>Ann and Bea: 6 runs</title>
-    <text x='30' y='12' font-size='13' fill='#9db0c6'><tspan fill='#45b5f5'>Ann 4</tspan> · <tspan fill='#8f86ff'>Bea 0</tspan> · <tspan fill='#dde5ee'>2 extras</tspan></text>
-    <line x1='30' y1='26' x2='440' y2='26' stroke='#273a52'/>
-    <rect x='30' y='19' width='273' height='14' rx='0' fill='#45b5f5'/>
-    <rect x='303' y='19' width='0' height='14' rx='0' fill='#8f86ff'/>
-    <rect x='303' y='19' width='137' height='14' rx='0' fill='#dde5ee'/>
-    <text x='494' y='32' font-size='17' font-weight='700' fill='#f3f6fa' text-anchor='end'>6*</text>
-    <text x='500' y='31' font-size='13' font-weight='400' fill='#9db0c6' text-anchor='start'>(2)</text>
-    </g>
-    </g>
-    </g>
-    </g>
-    <g transform='translate(580 0)'>
-    <g transform='translate(0 0)'>
-    <text x='0' y='13' font-size='15' font-weight='700' fill='#ffb627' text-anchor='start'>Foxes</text>
-    </g>
-    <g transform='translate(0 24)'>
-    <g transform='translate(0 0)'>
-    <g class='partnership'><title>Eve and Fay: 4 runs</title>
-    <text x='30' y='12' font-size='13' fill='#9db0c6'><tspan fill='#ffb627'>Eve 1</tspan> · <tspan fill='#f57a3d'>Fay 2</tspan> · <tspan fill='#dde5ee'>1 extra</tspan></text>
-    <line x1='30' y1='26' x2='440' y2='26' stroke='#273a52'/>
-    <rect x='30' y='19' width='68' height='14' rx='0' fill='#ffb627'/>
-    <rect x='98' y='19' width='137' height='14' rx='0' fill='#f57a3d'/>
-    <rect x='235' y='19' width='68' height='14' rx='0' fill='#dde5ee'/>
-    <text x='494' y='32' font-size='17' font-weight='700' fill='#f3f6fa' text-anchor='end'>4*</text>
-    <text x='500' y='31' font-size='13' font-weight='400' fill='#9db0c6' text-anchor='start'>(1)</text>
-    </g>
-    </g>
-    </g>
-    </g>
-    </g>
-    </g>
-    </g>
-    </g>
-    </svg>
-    """
+  owls = Bar {
+    tooltip: "Ann and Bea: 6 runs",
+    parts: [("Ann 4", 273), ("Bea 0", 0), ("2 extras", 137)],
+    total: "6*",
+    balls: 2,
+  }
+
+  foxes = Bar {
+    tooltip: "Eve and Fay: 4 runs",
+    parts: [("Eve 1", 68), ("Fay 2", 137), ("1 extra", 68)],
+    total: "4*",
+    balls: 1,
+  }
+
+  title = "Foxes need 3 runs from 119 balls"
   with_tool(() => {
-    expect run_command("--chart partnerships --best-stands 1", input: one_stand_each)
-      == CommandResult { stdout: picture + "\n" }
+    expect printed("--chart partnerships --best-stands 1", one_stand_each)
+      == expected.partnerships(title, [("Owls", [owls]), ("Foxes", [foxes])])
   })
 }
 
 test "--best-stands does nothing when the partnerships aren't drawn" with scenarios {
-  picture = """
-    <svg xmlns='http://www.w3.org/2000/svg' width='1200' height='188' viewBox='0 0 1200 188' font-family='Helvetica, Arial, sans-serif'>
-    <title>Owls are batting first</title>
-    <rect x='0' y='0' width='1200' height='188' rx='0' fill='#0b1624'/>
-    <g transform='translate(16 16)'>
-    <g transform='translate(0 0)'>
-    <rect x='0' y='0' width='1168' height='156' rx='14' fill='#142336'/>
-    <g transform='translate(24 24)'>
-    <text x='560' y='26' font-size='30' font-weight='700' fill='#f3f6fa' text-anchor='middle'>Owls are batting first</text>
-    <g transform='translate(0 54)'>
-    <rect x='0' y='0' width='6' height='54' rx='3' fill='#45b5f5'/>
-    <text x='20' y='24' font-size='24' font-weight='700' fill='#f3f6fa' text-anchor='start'>Owls</text>
-    <text x='20' y='48' font-size='15' font-weight='400' fill='#9db0c6' text-anchor='start'>0.3 of 20 overs · 1 extra</text>
-    <text x='540' y='44' font-size='48' font-weight='700' fill='#45b5f5' text-anchor='end'>8/1</text>
-    </g>
-    </g>
-    </g>
-    </g>
-    </svg>
-    """
+  owls = ("Owls", "8/1", "0.3 of 20 overs · 1 extra")
   with_tool(() => {
-    expect run_command("--chart score --best-stands 1", input: two_stands)
-      == CommandResult { stdout: picture + "\n" }
+    expect printed("--chart score --best-stands 1", two_stands)
+      == expected.scoreboard("Owls are batting first", [owls])
   })
 }
 
@@ -583,35 +469,11 @@ test "--all-out gives a result when a batter has retired hurt" with scenarios {
     ("Foxes,Eve,Fay,6,0,,\nFoxes,Gil,Fay,0,0,,Gil\n", "Match tied", "6/1"),
     ("Foxes,Eve,Fay,6,0,,\nFoxes,Gil,Fay,1,0,,\n", "Foxes won by 2 wickets", "7/0"),
   )
-  picture = """
-    <svg xmlns='http://www.w3.org/2000/svg' width='1200' height='188' viewBox='0 0 1200 188' font-family='Helvetica, Arial, sans-serif'>
-    <title>{headline}</title>
-    <rect x='0' y='0' width='1200' height='188' rx='0' fill='#0b1624'/>
-    <g transform='translate(16 16)'>
-    <g transform='translate(0 0)'>
-    <rect x='0' y='0' width='1168' height='156' rx='14' fill='#142336'/>
-    <g transform='translate(24 24)'>
-    <text x='560' y='26' font-size='30' font-weight='700' fill='#f3f6fa' text-anchor='middle'>{headline}</text>
-    <g transform='translate(0 54)'>
-    <rect x='0' y='0' width='6' height='54' rx='3' fill='#45b5f5'/>
-    <text x='20' y='24' font-size='24' font-weight='700' fill='#f3f6fa' text-anchor='start'>Owls</text>
-    <text x='20' y='48' font-size='15' font-weight='400' fill='#9db0c6' text-anchor='start'>0.3 of 20 overs · 0 extras</text>
-    <text x='540' y='44' font-size='48' font-weight='700' fill='#45b5f5' text-anchor='end'>6/2</text>
-    </g>
-    <g transform='translate(580 54)'>
-    <rect x='0' y='0' width='6' height='54' rx='3' fill='#ffb627'/>
-    <text x='20' y='24' font-size='24' font-weight='700' fill='#f3f6fa' text-anchor='start'>Foxes</text>
-    <text x='20' y='48' font-size='15' font-weight='400' fill='#9db0c6' text-anchor='start'>0.2 of 20 overs · 0 extras</text>
-    <text x='540' y='44' font-size='48' font-weight='700' fill='#ffb627' text-anchor='end'>{score}</text>
-    </g>
-    </g>
-    </g>
-    </g>
-    </svg>
-    """
+  owls = ("Owls", "6/2", "0.3 of 20 overs · 0 extras")
+  foxes = ("Foxes", score, "0.2 of 20 overs · 0 extras")
   with_tool(() => {
-    expect run_command("--wickets 2 --chart score --all-out", input: "{owls_make_six}\n{chase}")
-      == CommandResult { stdout: picture + "\n" }
+    expect printed("--wickets 2 --chart score --all-out", "{owls_make_six}\n{chase}")
+      == expected.scoreboard(headline, [owls, foxes])
   })
 }
 
@@ -632,49 +494,15 @@ test "partners' names are whole when their line has room" with scenarios {
     Lions,Rahmanullah Gurbaz,Azmatullah Omarzai,4,0,,
     Lions,Rahmanullah Gurbaz,Azmatullah Omarzai,0,1,wide,
     """
-  picture = """
-    <svg xmlns='http://www.w3.org/2000/svg' width='1200' height='182' viewBox='0 0 1200 182' font-family='Helvetica, Arial, sans-serif'>
-    <title>Lions are batting first</title>
-    <rect x='0' y='0' width='1200' height='182' rx='0' fill='#0b1624'/>
-    <g transform='translate(16 16)'>
-    <g transform='translate(0 0)'>
-    <rect x='0' y='0' width='1168' height='150' rx='14' fill='#142336'/>
-    <g transform='translate(24 24)'>
-    <g transform='translate(0 0)'>
-    <text x='0' y='16' font-size='20' font-weight='700' fill='#f3f6fa' text-anchor='start'>Partnerships</text>
-    <rect x='1056' y='4' width='12' height='12' rx='6' fill='#d92b45'/>
-    <text x='1074' y='15' font-size='13' font-weight='400' fill='#9db0c6' text-anchor='start'>Wicket</text>
-    <rect x='981' y='4' width='12' height='12' rx='2' fill='#dde5ee'/>
-    <text x='999' y='15' font-size='13' font-weight='400' fill='#9db0c6' text-anchor='start'>Extras</text>
-    <text x='805' y='15' font-size='13' font-weight='400' fill='#9db0c6' text-anchor='start'>Runs (balls), * unbroken</text>
-    </g>
-    <g transform='translate(0 36)'>
-    <g transform='translate(0 0)'>
-    <g transform='translate(0 0)'>
-    <text x='0' y='13' font-size='15' font-weight='700' fill='#45b5f5' text-anchor='start'>Lions</text>
-    </g>
-    <g transform='translate(0 24)'>
-    <g transform='translate(0 0)'>
-    <g class='partnership'><title>Rahmanullah Gurbaz and Azmatullah Omarzai: 5 runs</title>
-    <text x='30' y='12' font-size='13' fill='#9db0c6'><tspan fill='#45b5f5'>Rahmanullah Gurbaz 4</tspan> · <tspan fill='#8f86ff'>Azmatullah Omarzai 0</tspan> · <tspan fill='#dde5ee'>1 extra</tspan></text>
-    <line x1='30' y1='26' x2='440' y2='26' stroke='#273a52'/>
-    <rect x='30' y='19' width='328' height='14' rx='0' fill='#45b5f5'/>
-    <rect x='358' y='19' width='0' height='14' rx='0' fill='#8f86ff'/>
-    <rect x='358' y='19' width='82' height='14' rx='0' fill='#dde5ee'/>
-    <text x='494' y='32' font-size='17' font-weight='700' fill='#f3f6fa' text-anchor='end'>5*</text>
-    <text x='500' y='31' font-size='13' font-weight='400' fill='#9db0c6' text-anchor='start'>(1)</text>
-    </g>
-    </g>
-    </g>
-    </g>
-    </g>
-    </g>
-    </g>
-    </g>
-    </svg>
-    """
+  bar = Bar {
+    tooltip: "Rahmanullah Gurbaz and Azmatullah Omarzai: 5 runs",
+    parts: [("Rahmanullah Gurbaz 4", 328), ("Azmatullah Omarzai 0", 0), ("1 extra", 82)],
+    total: "5*",
+    balls: 1,
+  }
+
   with_tool(() => {
-    expect run_command("--chart partnerships", input: text)
-      == CommandResult { stdout: picture + "\n" }
+    expect printed("--chart partnerships", text)
+      == expected.partnerships("Lions are batting first", [("Lions", [bar])])
   })
 }
