@@ -6,6 +6,7 @@ import system
 import ./ball_log
 import ./best_stands { Limit }
 import ./game { Format, Game, Overs, Wickets }
+import ./out_file
 import ./screen { Chart }
 
 // Draws a cricket match's results screen, as SVG, from a CSV log of its deliveries. The log's
@@ -37,38 +38,27 @@ claim before io.save_or_print(out, _) {
 
 claim never uses files except [files.read, io.save_or_print]
 
-fn is_stream_name(name: [u8]) -> Bool {
-  if name == "/dev/stdin" or name == "/dev/stdout" or name == "/dev/stderr" { return true }
-  (folder, number) = name.cut_last('/')
-  (folder == "/dev/fd" or folder == "/proc/self/fd") and number?.parse_digits(10) is not none
-}
-
-// A stream that the shell has sent to a file looks like that file, so it's known by its name.
 fn is_stream(path: Path) -> Bool {
-  is_stream_name(path.display())
+  out_file.is_stream_name(path.display())
     or (file_details.metadata(path, follow: false)?.kind == :link
-      and is_stream_name(file_details.link_target(path)))
+      and out_file.is_stream_name(file_details.link_target(path)))
 }
 
-// Returns why the picture can't be written here. Logs can't all be recognized, so only an empty
-// file or a picture is replaced. A stream replaces nothing, but isn't let into a known log.
+// Returns why the picture can't be written here. Only a regular file has anything to lose.
 fn reason_to_keep(path: Path) -> Text? {
   if io.stat(path)?.kind != :file { return none }
-  contents = io.read(path)
-  if ball_log.has_header(contents.utf8_lossy()) { return "--out is a log" }
-  if contents.is_empty() or contents.starts_with("<svg") or is_stream(path) { return none }
-  "--out isn't empty and doesn't begin with <svg, so it's left alone"
-}
-
-fn read_log(options: Options) -> Text {
-  bytes = io.reader_or_stdin(options.log?.path()).read_all()
-  bytes.into_text() else fail Failure.bad_log("the log isn't UTF-8")
+  out_file.refusal(io.read(path), () => is_stream(path))
 }
 
 fn check_out(options: Options) {
   out = options.out else return
   reason = reason_to_keep(out.path()) catch e { fail Failure.write_failed("{e}") }
   if reason is some(message) { fail Failure.bad_out(message) }
+}
+
+fn read_log(options: Options) -> Text {
+  bytes = io.reader_or_stdin(options.log?.path()).read_all()
+  bytes.into_text() else fail Failure.bad_log("the log isn't UTF-8")
 }
 
 fn picture_for(options: Options) -> Text {
@@ -82,15 +72,21 @@ fn picture_for(options: Options) -> Text {
   screen.draw(Game { ..played, is_nobody_left: options.all_out }, charts, options.best_stands)
 }
 
-fn run(options: Options) {
-  picture = picture_for(options) catch failure {
-    check_out(options)  // A bad --out is reported ahead of a bad log.
-    fail failure
-  }
-
-  check_out(options)
+fn save(picture: Str, options: Options) {
   io.save_or_print(options.out?.path(), add => add(picture)) catch e {
     fail Failure.write_failed("{e}")
+  }
+}
+
+type Attempt = drawn(picture: Text) | failed(Failure)
+
+fn run(options: Options) {
+  // A failure is held back, so that a bad --out is reported ahead of a bad log.
+  attempt = Attempt.drawn(picture_for(options)) catch failure { Attempt.failed(failure) }
+  check_out(options)
+  match attempt {
+    :drawn(picture) => save(picture, options)
+    :failed(failure) => fail failure
   }
 }
 
