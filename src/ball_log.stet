@@ -233,59 +233,59 @@ fn Scorebook.record(edit self, team: Str, take delivery: Delivery) {
   @innings[@innings.size - 1].deliveries.push(delivery)
 }
 
-fn without_spaces_around_quotes(text: Str) -> Text {
-  csv.repair(text, ',', csv.Leniency { trim_around_quotes: true })
-}
-
-// csv.named_reader won't do, since it refuses a repeated name even among columns that are ignored.
-fn read_headings(edit reader: csv.Reader) -> List<Text> {
-  if not reader.next() { fail BadLog { line: 1, problem: :no_deliveries } }
+// Calls `read_on` with the headings, and a reader of the rows below them. Returns none if there's
+// no header. csv.named_reader won't do, since it refuses a repeated name even among ignored
+// columns.
+fn with_header<T: Owned, E>(text: Str, read_on: fn([Text], edit csv.Reader) -> T fails E) -> T? {
+  strict = csv.repair(text, ',', csv.Leniency { trim_around_quotes: true })
+  var reader = csv.reader(strict, ',')
+  if text.is_blank() or not reader.next() { return none }
   headings = reader.row.map(name => unicode.trim(name).lower_ascii())
-  for name in columns {
-    if not headings.has(name) {
-      fail BadLog { line: reader.line, problem: :missing_column(name) }
-    }
-  }
-
-  headings
+  read_on(headings, edit reader)
 }
+
+// Returns a column that every log has, but these headings lack.
+fn missing_column(headings: [Text]) -> Text? { columns.first_where(name => not headings.has(name)) }
 
 // Whether this begins as a log does, even if it has mistakes.
 pub fn has_header(text: Str) -> Bool {
-  strict = without_spaces_around_quotes(text)
-  var reader = csv.reader(strict, ',')
-  _ = read_headings(edit reader) catch _ { return false }
-  true
+  is_whole = with_header(text, (headings, edit _) => missing_column(headings) is none) catch _ {
+    return false
+  }
+
+  is_whole == true
 }
 
-fn read_rows(text: Str, format: Format, wants_bowling: Bool) -> Game {
-  if text.is_blank() { fail BadLog { line: 1, problem: :no_deliveries } }
-  strict = without_spaces_around_quotes(text)
-  var reader = csv.reader(strict, ',')
-  headings = read_headings(edit reader)
-  has_bowling = wants_bowling and bowling_columns.any(column => headings.has(column))
-  for column in if has_bowling { columns + bowling_columns } else { columns } {
-    match headings.count(name => name == column) {
-      0 => fail BadLog { line: reader.line, problem: :missing_column(column) }
-      1 => {}
-      else => fail BadLog { line: reader.line, problem: :bad_csv(:duplicate_column) }
-    }
-  }
+// Each column that's read has to be there just once. If one that every log has is missing, that's
+// reported ahead of any other.
+fn header_problem(headings: [Text], has_bowling: Bool) -> Problem? {
+  wanted = if has_bowling { columns + bowling_columns } else { columns }
+  column = try (missing_column(headings)
+    else wanted.first_where(name => headings.count(heading => heading == name) != 1))
+  if headings.has(column) { :bad_csv(:duplicate_column) } else { :missing_column(column) }
+}
 
+fn Scorebook.record_row(edit self, row: Row, has_bowling: Bool) {
+  if row.cells.size != row.headings.size { fail Problem.bad_csv(:wrong_cell_count) }
+  @record(read_name(row, "team"), read_delivery(row, has_bowling))
+}
+
+fn read_scorebook(text: Str, format: Format, wants_bowling: Bool) -> Scorebook {
   var book = Scorebook { format }
-  while reader.next() {
-    if reader.row.size != headings.size {
-      fail BadLog { line: reader.line, problem: :bad_csv(:wrong_cell_count) }
-    }
-
-    row = Row { headings, cells: reader.row }
-    book.record(read_name(row, "team"), read_delivery(row, has_bowling)) catch problem {
+  _ = with_header(text, (headings, edit reader) => {
+    has_bowling = wants_bowling and bowling_columns.any(column => headings.has(column))
+    if header_problem(headings, has_bowling) is some(problem) {
       fail BadLog { line: reader.line, problem }
     }
-  }
 
-  first = book.innings.first() else fail BadLog { line: 1, problem: :no_deliveries }
-  Game { format, first, chase: book.innings.get(1) }
+    while reader.next() {
+      book.record_row(Row { headings, cells: reader.row }, has_bowling) catch problem {
+        fail BadLog { line: reader.line, problem }
+      }
+    }
+  })
+
+  book
 }
 
 pub fn read_game(text: Str, format: Format, wants_bowling: Bool = false) -> Game {
@@ -296,7 +296,10 @@ pub fn read_game(text: Str, format: Format, wants_bowling: Bool = false) -> Game
       and if result.chase is some(chase) { stops_in_time(format, [result.first], chase) }
   }
 
-  read_rows(text, format, wants_bowling) catch csv.ParseError(e) {
+  book = read_scorebook(text, format, wants_bowling) catch csv.ParseError(e) {
     fail BadLog { line: e.line, problem: :bad_csv(e.kind) }
   }
+
+  first = book.innings.first() else fail BadLog { line: 1, problem: :no_deliveries }
+  Game { format, first, chase: book.innings.get(1) }
 }

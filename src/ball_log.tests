@@ -123,11 +123,17 @@ test "wides and no-balls don't use up an innings" {
 }
 
 test "a log needs its whole header" {
-  expect read_game("", Format {}) fails BadLog { line: 1, problem: :no_deliveries }
+  empty = each("", " \t\n", "\u{feff}")
+  expect read_game(empty, Format {}) fails BadLog { line: 1, problem: :no_deliveries }
   expect read_game("team,striker,runs\n", Format {}) fails BadLog {
     line: 1,
     problem: :missing_column("non_striker"),
   }
+}
+
+test "a missing column is reported ahead of a repeated one" {
+  text = "team,team,striker,non_striker,runs,extras,call\nOwls,Owls,Ann,Bea,1,0,\n"
+  expect read_game(text, Format {}) fails BadLog { line: 1, problem: :missing_column("dismissed") }
 }
 
 const full_header = "team,striker,non_striker,runs,extras,call,dismissed,bowler,how,fielder\n"
@@ -163,6 +169,8 @@ test "a log has all of the bowling columns or none, and each just once" {
     ("bowler,fielder", :missing_column("how")),
     ("how,fielder", :missing_column("bowler")),
     ("bowler,how,fielder,How", :bad_csv(:duplicate_column)),
+    ("bowler,bowler", :bad_csv(:duplicate_column)),
+    ("how,how", :missing_column("bowler")),
   ]
   for (names, problem) in cases {
     expect read_with_bowling("{names},{header}") fails BadLog { line: 1, problem }
