@@ -1,41 +1,8 @@
 // These tests run the real main on a simulated machine.
-import tasks
-import server/scenarios {
-  CommandResult, read_file, read_file_bytes, run_command, start_command, write_file,
-}
+import server/scenarios { CommandResult, read_file, run_command, write_file }
 import ./expected { Bar }
 import ./samples { rows }
-
-const log = """
-  team,striker,non_striker,runs,extras,call,dismissed
-  Owls,Ann,Bea,4,0,,
-  Owls,Ann,Bea,0,1,wide,Ann
-  Owls,Cat,Bea,1,0,,
-  Owls,Bea,Cat,0,2,leg-bye,
-  Owls,Bea,Cat,6,1,no-ball,
-  Owls,Bea,Cat,0,0,,Bea
-  Owls,Dot,Cat,2,0,,
-  Owls,Dot,Cat,0,0,,
-  Foxes,Eve,Fay,0,0,,Eve
-  Foxes,Gil,Fay,6,0,,
-  Foxes,Gil,Fay,6,0,,
-  Foxes,Gil,Fay,6,0,,
-  """
-
-fn with_tool(scene: fn()) {
-  scenarios.run(main, autostart: false, files: [("log", log)], scene)
-}
-
-// Returns the picture from a command that has to succeed, with no message.
-fn printed(options: Str, input: Str) -> Text {
-  ended = run_command(options, input)
-  expect ended == CommandResult { stdout: ended.stdout }
-  ended.stdout
-}
-
-fn refused(exit_code: u8, message: Str) -> CommandResult {
-  CommandResult { exit_code, stderr: "innings: {message}\n" }
-}
+import ./tool { log, printed, refused, with_tool }
 
 test "the screen has the result and both scores" with scenarios {
   with_tool(() => {
@@ -81,127 +48,6 @@ test "each failure has its message and exit code, and leaves the files alone" wi
     expect run_command("log -o nowhere/match.svg").exit_code == 3
     expect read_file("log") == log
     expect read_file("match.svg") is none
-  })
-}
-
-test "a log that comes through a pipe isn't saved over" with scenarios {
-  with_tool(() => {
-    expect run_command("-o log", input: log).exit_code == 2
-    expect read_file("log") == log
-  })
-}
-
-test "a log that's written while the input comes in isn't saved over" with scenarios {
-  with_tool(() => {
-    tool = start_command("-o match.csv")
-    _ = tasks.sleep(1s)
-    tool.type_text(log)
-    write_file("match.csv", log)
-    tool.close_input()
-    expect tool.wait_for_exit(1s) == 2
-    expect tool.stderr() == "innings: --out is a log\n"
-    expect read_file("match.csv") == log
-  })
-}
-
-test "a log that's gone once the input has been read doesn't stop the save" with scenarios {
-  with_tool(() => {
-    tool = start_command("-o log")
-    _ = tasks.sleep(1s)
-    write_file("log", "")
-    tool.type_text(log)
-    tool.close_input()
-    expect tool.wait_for_exit(1s) == 0
-    expect read_file("log") == run_command("", input: log).stdout
-  })
-}
-
-test "a bad --out is reported ahead of a bad log" with scenarios {
-  with_tool(() => {
-    expect run_command(each("x -o log", "-o log", "log --wickets 2 -o log"), input: [0xff])
-      == refused(2, "--out is a log")
-  })
-}
-
-test "no log is saved over, whichever one is being drawn" with scenarios {
-  kept = each(
-    log,
-    log + "\nFoxes,Gil,Fay,a mistake",
-    "\u{feff}\r\nRuns, Team ,bowler,striker,non_striker,extras,call,dismissed\r\n",
-    log.lines().map(line => "<svg>,{line}").join("\n"),
-  )
-  first_over = log.cut_text("Foxes").0
-  command = each("kept -o kept", "log -o kept", "-o kept")
-  with_tool(() => {
-    write_file("kept", kept)
-    expect run_command(command, input: first_over).exit_code == 2
-    expect read_file("kept") == kept
-  })
-}
-
-const not_a_picture = "--out isn't empty and doesn't begin with <svg, so it's left alone"
-
-test "a log in another format isn't saved over" with scenarios {
-  utf16: List<u8> = concat([[0xff, 0xfe], log.bytes.flat_map(byte => [byte, 0])])
-  rewritten: List<Text> = [
-    "team;striker;non_striker;runs;extras;call;dismissed\nOwls;Ann;Bea;4;0;;\n",
-    log.replace(",", "\t"),
-    log.replace("\n", "\r"),
-    log.replace("\n", "\r\r\n"),
-    "# The final\n{log}",
-    log.replace("non_striker", "nonstriker"),
-  ]
-  kept = each(rewritten.map(text => copy text.bytes) + [utf16])
-  with_tool(() => {
-    write_file("old.csv", kept)
-    expect run_command("log -o old.csv") == refused(2, not_a_picture)
-    expect read_file_bytes("old.csv") == kept
-  })
-}
-
-// Random bytes would seldom begin as a picture does, or come close.
-const file_starts: List<Text> = ["", "<svg", "<sv", "<SVG", " <svg", "\u{feff}<svg", "<?xml?><svg"]
-
-test "a file is replaced just if it's empty or begins with <svg" (start: u8, rest: List<u8>)
-    with scenarios {
-  before = concat([file_starts[start % file_starts.size], rest])
-  with_tool(() => {
-    write_file("out", before)
-    ended = run_command("log --chart score -o out")
-    if before.is_empty() or before.starts_with("<svg") {
-      expect ended == CommandResult {}
-      expect read_file("out") == run_command("log --chart score").stdout
-    } else {
-      expect ended == refused(2, not_a_picture)
-      expect read_file_bytes("out") == before
-    }
-  })
-}
-
-test "any other file is left alone" with scenarios {
-  before = each("team,runs\n", "a \"quote", "\n")
-  with_tool(() => {
-    write_file("match.svg", before)
-    expect run_command("log -o match.svg") == refused(2, not_a_picture)
-    expect read_file("match.svg") == before
-  })
-}
-
-test "an empty file or a picture is replaced" with scenarios {
-  before = each("", "<svg xmlns='http://www.w3.org/2000/svg'/>\n")
-  with_tool(() => {
-    write_file("match.svg", before)
-    expect run_command("log -o match.svg") == CommandResult {}
-    expect read_file("match.svg") == run_command("log").stdout
-  })
-}
-
-test "a refused log leaves an existing picture alone" with scenarios {
-  with_tool(() => {
-    expect run_command("log -o match.svg").exit_code == 0
-    picture = read_file("match.svg")
-    expect run_command("log --wickets 2 -o match.svg").exit_code == 1
-    expect read_file("match.svg") == picture
   })
 }
 
