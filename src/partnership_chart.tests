@@ -1,6 +1,9 @@
+import server/scenarios
 import ./deliveries { Delivery, Runs }
+import ./expected { Bar }
 import ./game { Format }
 import ./samples { drawn, extra, hit, titles, wicket }
+import ./tool { printed, with_tool }
 
 test "each pair has a bar, and only a dismissal adds a marker" {
   deliveries: List<Delivery> = [
@@ -27,6 +30,25 @@ test "a bar's parts meet, and fill it" {
   for (x, width) in [(30, 33), (63, 34), (97, 33)] {
     expect shapes.text().contains("<rect x='{x}' y='19' width='{width}'")
   }
+}
+
+test "partners' names are whole when their line has room" with scenarios {
+  text = """
+    team,striker,non_striker,runs,extras,call,dismissed
+    Lions,Rahmanullah Gurbaz,Azmatullah Omarzai,4,0,,
+    Lions,Rahmanullah Gurbaz,Azmatullah Omarzai,0,1,wide,
+    """
+  whole = Bar {
+    tooltip: "Rahmanullah Gurbaz and Azmatullah Omarzai: 5 runs",
+    parts: [("Rahmanullah Gurbaz 4", 328), ("Azmatullah Omarzai 0", 0), ("1 extra", 82)],
+    total: "5*",
+    balls: 1,
+  }
+
+  with_tool(() => {
+    expect printed("--chart partnerships", text)
+      == expected.partnerships("Lions are batting first", [("Lions", [whole])])
+  })
 }
 
 // Returns the phrases above a pair's bar, as they're drawn.

@@ -19,6 +19,20 @@ pub const log = """
   Foxes,Gil,Fay,6,0,,
   """
 
+pub const log_with_bowlers = """
+  team,striker,non_striker,runs,extras,call,dismissed,bowler,how,fielder
+  Owls,Ann,Bea,0,0,,,Kim,,
+  Owls,Ann,Bea,0,2,leg-bye,,Kim,,
+  Owls,Ann,Bea,0,0,,Ann,Kim,caught,Kim
+  Owls,Cat,Bea,0,0,,,Kim,,
+  Owls,Cat,Bea,0,0,,,Kim,,
+  Owls,Cat,Bea,0,4,bye,,Kim,,
+  Owls,Bea,Cat,6,1,no-ball,,Lee,,
+  Owls,Bea,Cat,4,0,,,Lee,,
+  Owls,Bea,Cat,0,1,wide,Bea,Lee,stumped,Joy
+  Owls,Dee,Cat,1,0,,Cat,Lee,run-out,Kim
+  """
+
 pub fn with_tool(scene: fn()) {
   scenarios.run(command.main, autostart: false, files: [("log", log)], scene)
 }
