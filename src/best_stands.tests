@@ -117,6 +117,24 @@ test "--best-stands names only the batters of the best" with scenarios {
   })
 }
 
+test "a retirement among the other partnerships adds no marker" with scenarios {
+  text = """
+    team,striker,non_striker,runs,extras,call,dismissed
+    Owls,Ann,Bea,1,0,,
+    Owls,Bea,Ann,0,0,,Bea
+    Owls,Cat,Ann,4,0,,
+    Owls,Cat,Dee,6,0,,
+    Owls,Cat,Dee,0,0,,Cat
+    Owls,Eve,Dee,2,0,,Dee
+    """
+  with_tool(() => {
+    picture = printed("--chart partnerships --best-stands 1", text)
+    expect titles(picture, "partnership") == ["Cat and Dee: 6 runs"]
+    expect rows(picture, "others") == ["3 other partnerships|7|(4)"]
+    expect titles(picture, "wicket") == ["Cat out, 11/2", "Bea out, 1/1", "Dee out, 13/3"]
+  })
+}
+
 test "--best-stands has to be from 1 to 10" with scenarios {
   (value, problem) =
     each(("0", "must be 1 to 10"), ("11", "must be 1 to 10"), ("two", "has to be an integer"))

@@ -1,5 +1,6 @@
 // The command as a whole. The tests of one option or one chart are beside the module that has it.
 import server/scenarios { CommandResult, read_file, run_command }
+import ./expected
 import ./samples { rows }
 import ./tool { log, log_with_bowlers, printed, refused, with_tool }
 
@@ -11,6 +12,20 @@ test "the screen has the result and both scores" with scenarios {
     }
 
     expect run_command("log --wickets 3").stdout.contains(">Foxes won by 2 wickets<")
+  })
+}
+
+test "a chase can be won by a wide that takes its last wicket" with scenarios {
+  text = """
+    team,striker,non_striker,runs,extras,call,dismissed
+    Owls,Ann,Bea,0,0,,Ann
+    Foxes,Eve,Fay,0,1,wide,Eve
+    """
+  owls = ("Owls", "0/1", "0.1 of 20 overs · 0 extras")
+  foxes = ("Foxes", "1/1", "0 of 20 overs · 1 extra")
+  with_tool(() => {
+    expect printed("--wickets 1 --chart score", text)
+      == expected.scoreboard("Foxes won by 1 wicket", [owls, foxes])
   })
 }
 

@@ -100,6 +100,27 @@ test "a bowler's wicket may have penalty runs, and a run-out may have byes" with
   })
 }
 
+test "a whole over is 1.0 on the scorecard, and 1 on the scoreboard" with scenarios {
+  text = """
+    team,striker,non_striker,runs,extras,call,dismissed,bowler,how,fielder
+    Owls,Ann,Bea,2,0,,,Kim,,
+    Owls,Ann,Bea,0,0,,,Kim,,
+    Owls,Ann,Bea,0,1,leg-bye,,Kim,,
+    Owls,Bea,Ann,0,1,wide,,Kim,,
+    Owls,Bea,Ann,0,0,,,Kim,,
+    Owls,Bea,Ann,0,0,,,Kim,,
+    Owls,Bea,Ann,1,0,,Bea,Kim,run-out,Joy
+    """
+  with_tool(() => {
+    picture = printed("--overs 1 --chart scorecard --chart score", text)
+    expect picture.contains(">1 of 1 over · 2 extras<")
+    expect rows(picture, "batter")
+      == ["Ann|not out|2|3|0|0|66.67", "Bea|run out (Joy)|5/1|1|3|0|0|33.33"]
+    expect rows(picture, "total") == ["Total|1.0 overs|5/1"]
+    expect rows(picture, "bowler") == ["Kim|1.0|0|4|0|4.00"]
+  })
+}
+
 test "a log without bowlers has just a batting card" with scenarios {
   text = """
     team,striker,non_striker,runs,extras,call,dismissed
