@@ -1,8 +1,7 @@
 // Draws the chase's turning points: a lettered band on the chart for each, and a caption below.
 import markup
-import ./deliveries { balls_per_over }
+import ./figures { ball_name, rate_text }
 import ./names
-import ./required_rate { rate_text }
 import ./story { Swing }
 import ./svg { Block, Font, Point, Rect }
 import ./theme { Side, chart_width }
@@ -17,11 +16,6 @@ const caption_height = 104
 // A rising rate favors the team that batted first.
 fn side_favored(swing: Swing) -> Side {
   if swing.after > swing.before { :first } else { :chase }
-}
-
-// Names a ball as commentary does, so that the first is 0.1 and the sixth is 0.6.
-fn ball_name(number: Int) -> Text {
-  "{(number - 1) / balls_per_over}.{(number - 1) % balls_per_over + 1}"
 }
 
 fn when_played(swing: Swing) -> Text {

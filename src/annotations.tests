@@ -3,8 +3,6 @@ import ./samples { drawn, extra, hit, wicket }
 import ./story { story_of }
 import ./turning_points { Stretch }
 
-expect [1, 6, 7, 120].map(number => ball_name(number)) == ["0.1", "0.6", "1.1", "19.6"]
-
 test "a collapse and a recovery are told in order of play" {
   // The chase needs 18 from 18 balls, then 18 from 12, and then 1 from 8.
   deliveries = List.filled(4, hit(0))

@@ -4,6 +4,7 @@ import ./annotations
 import ./chart { Key, Scale, gutter }
 import ./deliveries { Score, balls_per_over, falls_of }
 import ./direction { isolated }
+import ./figures { runs_for_wickets }
 import ./game { Game, Innings }
 import ./markers { Pin }
 import ./names
@@ -37,7 +38,7 @@ fn Plot.score_line(self, innings: Innings, side: Side) -> Html {
     points.push(@point(score))
   }
 
-  svg.group("score", "{isolated(innings.team)}: {score.runs}/{score.wickets}", [
+  svg.group("score", "{isolated(innings.team)}: {runs_for_wickets(score)}", [
     svg.polyline(points, side.color, 3),
     svg.circle(@point(score), 3, side.color, side.color),
   ])

@@ -1,5 +1,4 @@
 // What happened on one delivery, and the score that a run of deliveries adds up to.
-import ./direction { isolated }
 
 pub const balls_per_over = 6
 
@@ -99,13 +98,6 @@ pub fn score_of(deliveries: [Delivery]) -> Score {
   score
 }
 
-// Writes a count of balls as a scorer does, so that 15 is "2.3" and 12 is "2".
-pub fn overs_text(balls: Int) -> Text {
-  overs = balls / balls_per_over
-  rest = balls % balls_per_over
-  if rest == 0 { "{overs}" } else { "{overs}.{rest}" }
-}
-
 // A fall of wicket. `over` counts from 0, and `score` includes the delivery that took it.
 pub data Fall { batter: Text, over: Int, score: Score }
 
@@ -135,5 +127,3 @@ pub fn falls_of(deliveries: [Delivery]) -> List<Fall> {
 
   falls
 }
-
-pub fn Fall.label(self) -> Text { "{isolated(@batter)} out, {@score.runs}/{@score.wickets}" }

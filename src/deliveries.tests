@@ -15,11 +15,10 @@ test "a batter can be out on a wide" {
   expect score_of([hit(4), stumped]) == Score { runs: 5, extras: 1, wickets: 1, balls: 1 }
 }
 
-expect [0, 5, 12, 15].map(balls => overs_text(balls)) == ["0", "0.5", "2", "2.3"]
-
 test "a wicket on a sixth ball is in that over, and one on the next wide is in the next" {
   stumped = Delivery { ..extra(:wide), dismissed: "Bea" }
   falls = falls_of(List.filled(5, hit(1)) + [wicket(), stumped])
   expect falls.map(fall => fall.over) == [0, 1]
-  expect falls.map(fall => fall.label()) == ["Ann out, 5/1", "Bea out, 6/2"]
+  expect falls.map(fall => (fall.batter, fall.score.runs, fall.score.wickets))
+    == [("Ann", 5, 1), ("Bea", 6, 2)]
 }

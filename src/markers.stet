@@ -2,6 +2,8 @@
 // at the same score, so a marker rises until it's clear of the others.
 import markup
 import ./deliveries { Fall }
+import ./direction { isolated }
+import ./figures { runs_for_wickets }
 import ./svg { Block, Font, Point }
 import ./theme { Side }
 
@@ -66,7 +68,8 @@ pub fn marker(center: Point, fall: Fall, side: Side, fill: Fill) -> Html {
   font = Font { size: 11, color: ink, anchor: :middle, is_bold: true }
   disc = svg.circle(center, radius, color, outline)
   number = svg.text(center.x, center.y + 4, "{fall.score.wickets}", font)
-  svg.group("wicket", fall.label(), [disc, number])
+  title = "{isolated(fall.batter)} out, {runs_for_wickets(fall.score)}"
+  svg.group("wicket", title, [disc, number])
 }
 
 // Draws the markers over a chart, which grows at the top if they need the room.

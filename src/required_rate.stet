@@ -1,5 +1,6 @@
 // The rate that a chase needs, after each of its legal balls.
 import ./deliveries { Delivery, Score, balls_per_over, is_score_of, legal_balls }
+import ./figures { rate_in_hundredths }
 import ./game { Game }
 
 // Runs per over, in hundredths. A six from every ball is 36 an over.
@@ -20,10 +21,8 @@ pub fn required_rate(runs_needed: Int, balls_left: Int) -> Rate? {
   claim is_rate_for(result, runs_needed, balls_left)
 
   if runs_needed <= 0 or runs_needed > 6 * balls_left { return none }
-  some((2 * 100 * balls_per_over * runs_needed + balls_left) / (2 * balls_left))
+  rate_in_hundredths(runs_needed, balls_left, per: balls_per_over)
 }
-
-pub fn rate_text(rate: Rate) -> Text { "{rate / 100}.{(rate % 100).zero_pad(2)}" }
 
 // The deliveries up to and including this legal ball, without any wides or no-balls that follow it.
 pub spec fn up_to_ball(ball: Int, deliveries: [Delivery]) -> [Delivery] {

@@ -7,7 +7,6 @@ expect required_rate(6, 1) == 3600
 expect required_rate(7, 1) is none
 expect required_rate(1, 0) is none
 expect required_rate(0, 6) is none
-expect rate_text(905) == "9.05"
 
 test "a wide lowers the rate without using a ball" {
   first = Innings { team: "Owls", deliveries: [hit(11)] }

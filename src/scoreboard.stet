@@ -1,6 +1,6 @@
 // The top of the screen, with the result and each team's score.
 import markup
-import ./deliveries { overs_text }
+import ./figures { overs_without_point_zero, runs_for_wickets }
 import ./game { Game, Innings }
 import ./names
 import ./svg { Block, Font, Rect }
@@ -8,13 +8,12 @@ import ./theme { Side, chart_width, column_width, second_column }
 
 fn team_score(game: Game, innings: Innings, side: Side) -> List<Html> {
   score = innings.score()
-  total = "{score.runs}/{score.wickets}"
+  total = runs_for_wickets(score)
   total_font = Font { size: 48, color: side.color, anchor: :end, is_bold: true }
   room = column_width - 40 - svg.text_width(total, total_font.size)
   team = names.fitted(innings.team, game.opponent_of(innings.team), 24, room)
-  overs = game.format.overs
-  details =
-    "{overs_text(score.balls)} of {overs.with_noun("over")} · {score.extras.with_noun("extra")}"
+  overs = "{overs_without_point_zero(score.balls)} of {game.format.overs.with_noun("over")}"
+  details = "{overs} · {score.extras.with_noun("extra")}"
   [
     svg.rect(Rect { x: 0, y: 0, width: 6, height: 54 }, side.color, radius: 3),
     svg.text(20, 24, team, Font { size: 24, color: theme.ink, is_bold: true }),

@@ -3,9 +3,10 @@ import markup
 import ./batting { Batter, Status, batters_of, extras_of }
 import ./bowling { Bowler, bowlers_of }
 import ./chart
-import ./deliveries { Bowling, Score, balls_per_over }
+import ./deliveries { Bowling, balls_per_over }
 import ./direction { isolated }
 import ./figure_table { Table, baseline, font_size, gap, indent, label }
+import ./figures { overs_with_point_zero, rate_in_hundredths, rate_text, runs_for_wickets }
 import ./game { Game, Innings }
 import ./markers
 import ./names { Roster }
@@ -14,26 +15,10 @@ import ./theme { Side }
 
 const way_out_font = Font {}
 
-// Returns the runs made from every `per` balls, in hundredths.
-fn rate_in_hundredths(runs: Int, balls: Int, per: Int) -> Int? {
-  // It's the nearest, with halves rounded up, and there's one if there's a ball to divide by.
-  claim match result {
-    some(rounded) => if runs >= 0 and per >= 0 {
-      -balls < 2 * (rounded * balls - 100 * per * runs) <= balls
-    }
-    none => balls <= 0
-  }
-
-  if balls <= 0 { return none }
-  some((2 * 100 * per * runs + balls) / (2 * balls))
-}
-
 fn rate(runs: Int, balls: Int, per: Int) -> Text {
   hundredths = rate_in_hundredths(runs, balls, per) else return "–"
-  "{hundredths / 100}.{(hundredths % 100).zero_pad(2)}"
+  rate_text(hundredths)
 }
-
-fn overs_and_balls(balls: Int) -> Text { "{balls / balls_per_over}.{balls % balls_per_over}" }
 
 // `shorten` fits a name to the room that there is for it.
 fn way_out(status: Status, shorten: fn(Str) -> Text) -> Text {
@@ -54,8 +39,6 @@ fn way_out(status: Status, shorten: fn(Str) -> Text) -> Text {
     :out(_, _) => "out"
   }
 }
-
-fn runs_for_wickets(score: Score) -> Text { "{score.runs}/{score.wickets}" }
 
 const batting_headings: List<Text> = ["Fall", "R", "B", "4s", "6s", "SR"]
 
@@ -124,7 +107,7 @@ fn batting_card(innings: Innings, side: Side, roster: Roster) -> Block {
   var rows: List<Block> = [grid.header("Batter")]
   for turn, batter in batters { rows.push(batter_row(turn.name, batter, side, grid, roster)) }
   rows.push(summary_row("Extras", extras_details(innings), extras, grid))
-  rows.push(summary_row("Total", "{overs_and_balls(score.balls)} overs", total, grid))
+  rows.push(summary_row("Total", "{overs_with_point_zero(score.balls)} overs", total, grid))
   svg.stacked(rows, 0)
 }
 
@@ -132,7 +115,7 @@ const bowling_headings: List<Text> = ["O", "M", "R", "W", "Econ"]
 
 fn bowling_figures(bowler: Bowler) -> List<Text> {
   [
-    overs_and_balls(bowler.balls),
+    overs_with_point_zero(bowler.balls),
     "{bowler.maidens}",
     "{bowler.runs}",
     "{bowler.wickets}",
