@@ -1,11 +1,11 @@
 // Partnerships: a bar for each pair, made of each batter's runs and the extras. If only the best
 // get one, the others share a last bar.
 import markup
-import ./best_stands { Limit, Others, stands_of }
+import ./best_stands { Limit, Others, Stands, stands_of }
 import ./chart { Scale }
-import ./deliveries { Fall, falls_of }
+import ./deliveries { Delivery, Fall, falls_of }
 import ./direction { isolated }
-import ./game { Game, Innings }
+import ./game { Game }
 import ./markers
 import ./names
 import ./partnerships { Partnership }
@@ -20,6 +20,37 @@ const row_height = 42
 
 // This is less than a row, so that the chart is shorter even if there's just one other partnership.
 const others_height = 36
+
+// A partnership that has its own bar, and the wicket that ended it.
+data Row { pair: Partnership, fall: Fall? }
+
+// What's shown for one innings. `other_falls` has the wickets that ended the other partnerships.
+data Column { rows: List<Row> = [], others: Others, other_falls: List<Fall> = [] }
+
+fn column_of(deliveries: [Delivery], limit: Limit?) -> Column {
+  Stands { pairs, is_chosen, others } = stands_of(deliveries, limit)
+  var column = Column { others }, falls_to_come = falls_of(deliveries).reversed()
+  for at, pair in take pairs {
+    fall: Fall? = pair.dismissed.map(_ => {
+      falls_to_come.pop() else panic("each dismissal ends a partnership of its own")
+    })
+
+    if is_chosen[at] {
+      column.rows.push(Row { pair, fall })
+    } else if fall is some(other_fall) {
+      column.other_falls.push(other_fall)
+    }
+  }
+
+  column
+}
+
+// The runs of the column's longest bar.
+fn Column.most_runs(self) -> Int {
+  var most = @others.runs
+  for row in @rows { most = max(most, row.pair.runs()) }
+  most
+}
 
 // One part of a bar. Its words are above the bar, in the same color.
 data Part { words: Text, runs: Int, color: Text }
@@ -89,6 +120,15 @@ fn bar(pair: Partnership, side: Side, scale: Scale) -> Html {
   svg.group("partnership", title, shapes)
 }
 
+fn own_row(row: Row, side: Side, scale: Scale) -> Block {
+  var shapes: List<Html> = [bar(row.pair, side, scale)]
+  if row.fall is some(fall) {
+    shapes.push(markers.marker(Point { x: markers.radius + 1, y: 26 }, fall, side, :red))
+  }
+
+  Block { height: row_height, shapes }
+}
+
 // The markers of the wickets that ended these partnerships are in a line, after the bar's words.
 fn others_row(others: Others, falls: [Fall], side: Side, scale: Scale) -> Block {
   words = others.count.with_noun("other partnership")
@@ -107,46 +147,31 @@ fn others_row(others: Others, falls: [Fall], side: Side, scale: Scale) -> Block 
   Block { height: others_height, shapes }
 }
 
-fn rows(game: Game, innings: Innings, limit: Limit?, side: Side, scale: Scale) -> Block {
-  stands = stands_of(innings.deliveries, limit)
-  falls = falls_of(innings.deliveries)
-  var blocks = List<Block>(), other_falls = List<Fall>(), wickets = 0
-  for at, pair in stands.pairs {
-    if stands.is_chosen[at] {
-      var shapes: List<Html> = [bar(pair, side, scale)]
-      if pair.dismissed is not none {
-        shapes.push(
-          markers.marker(Point { x: markers.radius + 1, y: 26 }, falls[wickets], side, :red)
-        )
-      }
-
-      blocks.push(Block { height: row_height, shapes })
-    } else if pair.dismissed is not none {
-      other_falls.push(falls[wickets])
-    }
-
-    if pair.dismissed is not none { wickets += 1 }
+fn draw_column(column: Column, side: Side, scale: Scale) -> Block {
+  var blocks = column.rows.map(row => own_row(row, side, scale))
+  if column.others.count > 0 {
+    blocks.push(others_row(column.others, column.other_falls, side, scale))
   }
 
-  if stands.others.count > 0 {
-    blocks.push(others_row(stands.others, other_falls, side, scale))
-  }
-
-  chart.under_team(innings.team, game.opponent_of(innings.team), side.color, svg.stacked(blocks, 0))
+  svg.stacked(blocks, 0)
 }
 
 // With a limit, only that many partnerships in each innings get a bar of their own.
 pub fn draw(game: Game, limit: Limit? = none) -> Block {
+  sides = game.sides()
+  columns = sides.map(((innings, _)) => column_of(innings.deliveries, limit))
+
   // Both innings share a scale, so that their bars can be compared.
   var top = 1
-  for (innings, _) in game.sides() {
-    stands = stands_of(innings.deliveries, limit)
-    top = max(top, stands.others.runs)
-    for pair in stands.pairs { top = max(top, pair.runs()) }
+  for column in columns { top = max(top, column.most_runs()) }
+  scale = Scale { top, step: top, length: bar_room }
+
+  var blocks = List<Block>()
+  for at, (innings, side) in sides {
+    bars = draw_column(columns[at], side, scale)
+    blocks.push(chart.under_team(innings.team, game.opponent_of(innings.team), side.color, bars))
   }
 
-  scale = Scale { top, step: top, length: bar_room }
-  columns = game.sides().map(((innings, side)) => rows(game, innings, limit, side, scale))
   legend = [chart.Key { words: "Runs (balls), * unbroken" }, chart.extras_key, chart.wicket_key]
-  chart.titled("Partnerships", legend, chart.side_by_side(columns))
+  chart.titled("Partnerships", legend, chart.side_by_side(blocks))
 }

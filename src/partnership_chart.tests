@@ -1,7 +1,7 @@
 import server/scenarios
-import ./deliveries { Delivery, Runs }
+import ./deliveries { Runs }
 import ./expected { Bar }
-import ./game { Format }
+import ./game { Format, Innings }
 import ./samples { drawn, extra, hit, titles, wicket }
 import ./tool { printed, with_tool }
 
