@@ -95,7 +95,7 @@ pub fn captions(swings: [Swing], first_team: Str, chasing_team: Str) -> Block {
       :chase => (chasing_team, first_team)
     }
 
-    team = names.fitted(favored, other, 13, caption_width - 90)
+    team = names.fitted(favored, other, svg.usual_size, caption_width - 90)
     shapes.push(svg.moved(at * (caption_width + caption_gap), 0, caption(swing, letters[at], team)))
   }
 

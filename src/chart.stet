@@ -56,7 +56,7 @@ pub fn titled(title: Str, legend: [Key], body: Block) -> Block {
   ]
   var x = chart_width
   for key in reverse legend {
-    x -= svg.text_width(key.words, 13) + 18
+    x -= svg.text_width(key.words, svg.usual_size) + 18
     if key.color is some(color) {
       swatch = Rect { x, y: 4, width: 12, height: 12 }
       shapes.push(svg.rect(swatch, color, radius: if key.is_round { 6 } else { 2 }))

@@ -118,7 +118,7 @@ pub fn draw(game: Game) -> Block {
   var pins = List<Pin>(), legend = List<Key>()
   for (innings, side) in game.sides() {
     shapes.push(plot.score_line(innings, side))
-    words = names.fitted(innings.team, game.opponent_of(innings.team), 13, 300)
+    words = names.fitted(innings.team, game.opponent_of(innings.team), svg.usual_size, 300)
     legend.push(Key { words, color: side.color })
     for fall in falls_of(innings.deliveries) {
       pins.push(Pin { point: plot.point(fall.score), fall, side })

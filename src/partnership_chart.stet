@@ -12,14 +12,30 @@ import ./partnerships { Partnership }
 import ./svg { Block, Font, Point, Rect }
 import ./theme { Side, column_width }
 
-// A row has the wicket that ended the partnership on its left, and its total on its right.
+// Across a row are the wicket that ended the partnership, its bar, its total and then its balls.
+// The words above the bar may run to the column's edge.
+const marker_x = markers.radius + 1
 const bar_left = 30
-const bar_room = column_width - bar_left - 100
+const figures_width = 100
+const bar_room = column_width - bar_left - figures_width
+const balls_x = column_width - 40
+const total_right = balls_x - 6
 const line_room = column_width - bar_left
+
+// Down a row are the words and then the track, on which the bar, the wicket and the figures are
+// centered.
+const words_baseline = 12
+const track_y = 26
+const bar_height = 14
+const total_baseline = track_y + 6
+const balls_baseline = track_y + 5
 const row_height = 42
 
-// This is less than a row, so that the chart is shorter even if there's just one other partnership.
-const others_height = 36
+// The others' markers are level with their words, and their bar is thinner, to stay clear of them.
+// Their row is shorter, so that the chart shrinks even if there's just one other partnership.
+const others_marker_y = words_baseline - 4
+const others_bar_height = 10
+const others_row_height = 36
 
 // A partnership that has its own bar, and the wicket that ended it.
 data Row { pair: Partnership, fall: Fall? }
@@ -72,46 +88,59 @@ fn parts_of(pair: Partnership, side: Side, shorten: fn(Str, Str) -> Text) -> Lis
   parts
 }
 
-fn words_width(parts: [Part]) -> Int {
-  svg.text_width(parts.map(part => part.words).join(svg.phrase_separator), 13)
+fn width_of(words: Str) -> Int { svg.text_width(words, svg.usual_size) }
+
+fn line_width(parts: [Part]) -> Int {
+  width_of(parts.map(part => part.words).join(svg.phrase_separator))
 }
 
 // Names are cut only if the whole line wouldn't fit. They then share the room that the figures
 // leave, and one that needs less than half gives the rest to the other.
 fn fitted_parts(pair: Partnership, side: Side) -> List<Part> {
   whole = parts_of(pair, side, (name, _) => isolated(name))
-  if words_width(whole) <= line_room { return whole }
+  if line_width(whole) <= line_room { return whole }
 
-  room = line_room - words_width(parts_of(pair, side, (_, _) => ""))
-  shorter = min(svg.text_width(pair.first.name, 13), svg.text_width(pair.second.name, 13))
+  room = line_room - line_width(parts_of(pair, side, (_, _) => ""))
+  shorter = min(width_of(pair.first.name), width_of(pair.second.name))
   name_room = max(room / 2, room - shorter)
-  parts_of(pair, side, (name, partner) => names.fitted(name, partner, 13, name_room))
+  parts_of(pair, side, (name, partner) => names.fitted(name, partner, svg.usual_size, name_room))
 }
 
 // The line behind a bar.
 fn track() -> Html {
-  svg.line(Point { x: bar_left, y: 26 }, Point { x: bar_left + bar_room, y: 26 }, theme.grid)
+  svg.line(
+    Point { x: bar_left, y: track_y },
+    Point { x: bar_left + bar_room, y: track_y },
+    theme.grid,
+  )
+}
+
+// The area of a bar, or of one part of it, from these runs to those. Edges are rounded, and not
+// widths, so that the parts fill the whole bar.
+fn on_track(from: Int, to: Int, height: Int, scale: Scale) -> Rect {
+  (left, right) = (scale.pixels(from), scale.pixels(to))
+  Rect { x: bar_left + left, y: track_y - height / 2, width: right - left, height }
 }
 
 fn figures(total: Str, balls: Int) -> List<Html> {
   total_font = Font { size: 17, color: theme.ink, anchor: :end, is_bold: true }
-  [svg.text(column_width - 46, 32, total, total_font), svg.text(column_width - 40, 31, "({balls})")]
+  [
+    svg.text(total_right, total_baseline, total, total_font),
+    svg.text(balls_x, balls_baseline, "({balls})"),
+  ]
 }
 
 fn bar(pair: Partnership, side: Side, scale: Scale) -> Html {
   parts = fitted_parts(pair, side)
   var shapes: List<Html> = [
-    svg.colored_text(bar_left, 12, parts.map(part => (part.words, part.color))),
+    svg.colored_text(bar_left, words_baseline, parts.map(part => (part.words, part.color))),
     track(),
   ]
 
-  // Edges are rounded, and not widths, so that the parts fill the whole bar.
   var runs = 0
   for part in parts {
-    left = scale.pixels(runs)
+    shapes.push(svg.rect(on_track(runs, runs + part.runs, bar_height, scale), part.color))
     runs += part.runs
-    area = Rect { x: bar_left + left, y: 19, width: scale.pixels(runs) - left, height: 14 }
-    shapes.push(svg.rect(area, part.color))
   }
 
   total = if pair.dismissed is none { "{runs}*" } else { "{runs}" }
@@ -123,7 +152,7 @@ fn bar(pair: Partnership, side: Side, scale: Scale) -> Html {
 fn own_row(row: Row, side: Side, scale: Scale) -> Block {
   var shapes: List<Html> = [bar(row.pair, side, scale)]
   if row.fall is some(fall) {
-    shapes.push(markers.marker(Point { x: markers.radius + 1, y: 26 }, fall, side, :red))
+    shapes.push(markers.marker(Point { x: marker_x, y: track_y }, fall, side, :red))
   }
 
   Block { height: row_height, shapes }
@@ -132,19 +161,23 @@ fn own_row(row: Row, side: Side, scale: Scale) -> Block {
 // The markers of the wickets that ended these partnerships are in a line, after the bar's words.
 fn others_row(others: Others, falls: [Fall], side: Side, scale: Scale) -> Block {
   words = others.count.with_noun("other partnership")
-  area = Rect { x: bar_left, y: 21, width: scale.pixels(others.runs), height: 10 }
-  var parts: List<Html> = [svg.text(bar_left, 12, words), track(), svg.rect(area, theme.others)]
+  area = on_track(0, others.runs, others_bar_height, scale)
+  var parts: List<Html> = [
+    svg.text(bar_left, words_baseline, words),
+    track(),
+    svg.rect(area, theme.others),
+  ]
   parts.append(figures("{others.runs}", others.balls))
 
   title = "{words}: {others.runs.with_noun("run")}"
   var shapes: List<Html> = [svg.group("others", title, parts)]
-  words_end = bar_left + svg.text_width(words, 13)
+  words_end = bar_left + width_of(words)
   for at, fall in falls {
-    center = Point { x: words_end + (at + 1) * markers.spacing, y: 8 }
+    center = Point { x: words_end + (at + 1) * markers.spacing, y: others_marker_y }
     shapes.push(markers.marker(center, fall, side, :red))
   }
 
-  Block { height: others_height, shapes }
+  Block { height: others_row_height, shapes }
 }
 
 fn draw_column(column: Column, side: Side, scale: Scale) -> Block {

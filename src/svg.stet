@@ -12,8 +12,11 @@ pub data Block { height: Int, shapes: List<Html> }
 
 pub type Anchor = start | middle | end
 
+// The size of text that's given no other. Measure such text at this size.
+pub const usual_size = 13
+
 pub data Font {
-  size: Int = 13,
+  size: Int = usual_size,
   color: Str = theme.muted,
   anchor: Anchor = :start,
   is_bold: Bool = false,
@@ -26,7 +29,7 @@ pub fn text(x: Int, y: Int, words: Str, font: Font = Font {}) -> Html {
 
 pub const phrase_separator = " · "
 
-// Sets phrases on one line, each in its own color.
+// Sets phrases on one line at the usual size, each in its own color.
 pub fn colored_text(x: Int, y: Int, phrases: [(Text, Text)]) -> Html {
   var spans = List<Html>()
   for at, (words, color) in phrases {
@@ -34,7 +37,7 @@ pub fn colored_text(x: Int, y: Int, phrases: [(Text, Text)]) -> Html {
     spans.push("<tspan fill='{color}'>{words}</tspan>")
   }
 
-  "<text x='{x}' y='{y}' font-size='13' fill='{theme.muted}'>{spans}</text>\n"
+  "<text x='{x}' y='{y}' font-size='{usual_size}' fill='{theme.muted}'>{spans}</text>\n"
 }
 
 pub fn rect(area: Rect, color: Str, radius: Int = 0) -> Html {
