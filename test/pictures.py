@@ -7,6 +7,7 @@ import re
 from fractions import Fraction
 
 import model
+from matches import all_matches, with_bowlers
 from model import TEAMS, batted, counted, total
 from reading import (
     bounds, box, center, draw, ends, grids, groups, is_nearest_pixel, is_painted, key_color, printed, shapes,
@@ -363,7 +364,7 @@ def check_figures_are_clear(picture):
 
 def check_scorecards(match, rng):
     """The scorecard is right with or without bowlers, and they make no difference to the other charts."""
-    bowled = model.with_bowlers(match, rng)
+    bowled = with_bowlers(match, rng)
     for version in [match, bowled]:
         picture = draw(version, "--chart", "scorecard")
         check_scorecard(picture, version)
@@ -411,9 +412,7 @@ def check_match(match):
     check_turning_points(pictures["chase"], match)
 
 
-matches = {f"seed {seed}": model.random_match(seed) for seed in range(300)} | model.ODD_MATCHES
-matches |= {f"quiet seed {seed}": model.quiet_match(seed) for seed in range(50)}
-matches |= {f"stopped seed {seed}": model.stopped_match(seed) for seed in range(300, 360)}
+matches = all_matches()
 for name, match in matches.items():
     try:
         check_match(match)
