@@ -17,21 +17,10 @@ from reading import (
 COLORS = ["#45b5f5", "#ffb627"]  # Each team has its color on every card.
 
 
-def check_bars(picture, name, length, spells):
-    """Each bar has the right number of runs, and they're all drawn to one scale."""
-    expected = [total(spell) for spell in spells]
-    bars = groups(picture, name)
-    assert [int(bar[0].text.split()[-2].replace(",", "")) for bar in bars] == expected
-    sizes = [sum(part.get(length) for part in bar if tag(part) == "rect") for bar in bars]
-    longest, most = max(sizes), max(expected)
-    assert longest > 0 or most == 0
-    assert all(abs(size * most - runs * longest) <= most for size, runs in zip(sizes, expected))
-
-
 def check_overs(picture, match):
     """Each bar stands over its number, with the runs off the bat and then the extras, at their heights."""
     plots, bars = grids(picture), iter(groups(picture, "over"))
-    assert len(plots) == len(batted(match)) and len({grid.most for grid in plots}) == 1
+    assert len(plots) == len(batted(match)) and len({(grid.most, grid.bottom - grid.top) for grid in plots}) == 1
     check_team_headings(picture, match)
     for grid, balls, color in zip(plots, batted(match), COLORS):
         assert grid.numbers
@@ -51,6 +40,12 @@ def check_overs(picture, match):
                 assert right > left and is_middle_of_over((left + right) // 2, grid, over, match)
                 assert is_nearest_pixel(bottom, grid.y(low)) and is_nearest_pixel(top, grid.y(high))
                 assert rect.get("fill") == fill
+            assert all(box(lower)[1] == box(upper)[3] for lower, upper in itertools.pairwise(shapes(bar, "rect")))
+    assert next(bars, None) is None
+
+    # The scale isn't so small that every bar is flat.
+    heights = [rect.get("height") for bar in groups(picture, "over") for rect in shapes(bar, "rect")]
+    assert max(heights) > 0 or total(match.first + match.chase) == 0
 
 
 def is_middle_of_over(x, grid, over, match):
@@ -88,13 +83,19 @@ def check_partnerships(picture, match, limit=None):
             # The line behind the bar is as long as the longest bar.
             (start, _), (end, _) = ends(shapes(bar, "line")[0])
             edges = [start + Fraction(runs * (end - start), most) for runs in itertools.accumulate([0] + shares)]
-            check_line([box(rect)[::2] for rect in shapes(bar, "rect")], list(zip(edges, edges[1:])))
+            check_line([box(rect)[::2] for rect in shapes(bar, "rect")], list(itertools.pairwise(edges)))
+            assert all(box(left)[2] == box(right)[0] for left, right in itertools.pairwise(shapes(bar, "rect")))
 
             fills = [rect.get("fill") for rect in shapes(bar, "rect")]
             assert fills == [span.get("fill") for span in shapes(bar, "tspan")]
             assert fills[0] == color and len(set(fills)) == len(fills)
             assert fills[2:] == ([key_color(picture, "Extras")] if score.extras else [])
     assert next(bars, None) is None
+
+    # Those lines are all as long as each other, so both innings are drawn to one scale.
+    tracks = [ends(shapes(bar, "line")[0]) for bar in groups(picture, "partnership")]
+    [length] = {end - start for (start, _), (end, _) in tracks}
+    assert length > 0
 
 
 def check_markers(picture, expected):
@@ -206,14 +207,6 @@ def check_best_stands_change_nothing_else(match, limit):
     assert printed(match, *options, "--best-stands", str(limit)) == printed(match, *options)
 
 
-def drawn_turning_points(picture):
-    spans = [re.findall(r"(\d+)\.(\d)", band[0].text) for band in groups(picture, "turning-point")]
-    numbers = [[6 * int(over) + int(ball) for over, ball in span] for span in spans]
-    rates = re.findall(r"Required rate \w+ from (\d+)\.(\d\d) to (\d+)\.(\d\d)", " ".join(picture.itertext()))
-    assert len(rates) == len(numbers)
-    return [(n[0], n[-1], int(a + b), int(c + d)) for n, (a, b, c, d) in zip(numbers, rates)]
-
-
 def check_line(points, expected):
     assert len(points) == len(expected)
     for (x, y), (exact_x, exact_y) in zip(points, expected):
@@ -263,7 +256,7 @@ def check_turning_points(picture, match):
     assert len(bands) == len(picks)
 
     captions, band_edge, badge_edge = [], 0, 0
-    for (_, band, badge, label), letter, (first, last, before, after) in zip(bands, "ABC", picks):
+    for (title, band, badge, label), letter, (first, last, before, after) in zip(bands, "ABC", picks):
         left, top, right, bottom = bounds(band)
         assert band.get("points") == [(left, top), (right, top), (right, bottom), (left, bottom)]
         assert is_nearest_pixel(left, plots[0].x(first - 1, 6 * match.overs))
@@ -278,10 +271,13 @@ def check_turning_points(picture, match):
         assert label.text == letter and band.get("fill") == badge.get("fill") == COLORS[favored]
 
         names = [f"{(ball - 1) // 6}.{(ball - 1) % 6 + 1}" for ball in [first, last]]
+        when = f"Ball {names[0]}" if first == last else f"Overs {names[0]} to {names[1]}"
+        assert title.text == when
+
         wickets = scores[last].wickets - scores[first - 1].wickets
         captions += [
             letter,
-            f"Ball {names[0]}" if first == last else f"Overs {names[0]} to {names[1]}",
+            when,
             f"{(after - before) / 100:+.2f}".replace("-", "−"),
             f"Required rate {['rose', 'fell'][favored]} from {before / 100:.2f} to {after / 100:.2f}",
             counted(scores[last].runs - scores[first - 1].runs, "run")
@@ -393,8 +389,6 @@ def check_match(match):
     first, chase = match.first, match.chase
     check_scoreboard(draw(match, "--chart", "score"), match)
     pictures = {chart: draw(match, "--chart", chart) for chart in ["overs", "partnerships", "chase"]}
-    check_bars(pictures["overs"], "over", "height", model.overs(first) + model.overs(chase))
-    check_bars(pictures["partnerships"], "partnership", "width", model.partnerships(first) + model.partnerships(chase))
     check_overs(pictures["overs"], match)
     check_partnerships(pictures["partnerships"], match)
     labels = model.wicket_labels(first) + model.wicket_labels(chase)
@@ -405,8 +399,6 @@ def check_match(match):
     check_chase_markers(pictures["chase"], match)
     check_over_markers(pictures["overs"], match)
     check_partnership_markers(pictures["partnerships"], match)
-    expected = model.turning_points(match)
-    assert drawn_turning_points(pictures["chase"]) == expected
     check_score_lines(pictures["chase"], match)
     check_rate_line(pictures["chase"], match)
     check_turning_points(pictures["chase"], match)
