@@ -92,6 +92,10 @@ def wicket_labels(balls):
     return [f"{ball.dismissed} out, {total(balls[:at + 1])}/{n + 1}" for n, (at, ball) in enumerate(falls)]
 
 
+def all_wicket_labels(match):
+    return wicket_labels(match.first) + wicket_labels(match.chase)
+
+
 def scores_by_ball(balls):
     """Returns the score at the start, and just after each legal ball."""
     return [next(same) for _, same in itertools.groupby(scores(balls), lambda score: score.balls)]
