@@ -1,34 +1,31 @@
 # Cricket Innings Charts
 
-`innings` turns a ball-by-ball log into an SVG results screen for a limited-overs match. It draws
-the score, the chase with its turning points, runs per over and partnerships, and a scorecard if you
-ask for one.
+`innings` is a command for the developer of a cricket game who needs graphics for its results
+screen. It reads a ball-by-ball log of a limited-overs match, and draws one SVG picture. That has
+the score, the chase with its turning points, the runs in each over and the partnerships. It can
+draw a full scorecard too.
+
+## Drawing a match
+
+From the top of this project, build the command and draw the sample match:
 
     stet build -o tmp/innings
     tmp/innings examples/t20.csv -o tmp/match.svg
+
+Open tmp/match.svg in a browser. Its headline is "Valley Strikers won by 3 wickets".
+
+If you name no log, the command reads standard input, and without `-o` it prints the picture. These
+draw just the score and the chase, the score and the scorecard, and a screen with only the three
+best partnerships of each innings:
+
     tmp/innings --chart score --chart chase < examples/t20.csv > tmp/chase.svg
     tmp/innings examples/t20.csv --chart score --chart scorecard -o tmp/card.svg
     tmp/innings examples/t20.csv --best-stands 3 -o tmp/short.svg
 
-| Option | Meaning |
-|-|-|
-| `-o FILE` | Save the picture, and don't print it. It replaces only an empty file or a picture, as below. |
-| `--overs N` | The most overs in an innings, up to 1,000. **It's 20 unless you say**, and the required rate and the result depend on it. |
-| `--wickets N` | How many wickets end an innings, up to the default of 10. |
-| `--all-out` | The log's last innings ended with its last delivery, because nobody was left to bat. It gives no result for rain. |
-| `--chart NAME` | Draw only `score`, `chase`, `overs`, `partnerships` or `scorecard`. Repeat it for several. The scorecard is drawn only when it's named, below the others. |
-| `--best-stands N` | Give only each innings' N biggest partnerships a bar of their own, from 1 to 10. It changes no other chart. |
-
-It exits with 1 for a mistake in the log, 2 for a bad option or a file that can't be read, and 3 if
-the picture can't be written.
-
-So that no log is lost, whatever its format, `-o` replaces an existing file only if it's empty or
-begins with `<svg`. Any other is left alone, with exit 2. What counts is what the file holds once
-the whole input has been read. The rule isn't for streams, such as `/dev/stdout` or a named pipe.
-
 ## The log
 
-It's CSV, with a row for each delivery, in order of play. The chase begins where the team changes.
+The log is a CSV file with a row for each delivery, in order of play. The chase begins where the
+team changes.
 
     team,striker,non_striker,runs,extras,call,dismissed
     Owls,Ann,Bea,4,0,,
@@ -42,8 +39,27 @@ It's CSV, with a row for each delivery, in order of play. The chase begins where
 - `call` says what the extras are: `wide`, `no-ball`, `bye`, `leg-bye` or `penalty`.
 - `dismissed` names the striker or the non-striker, or is blank.
 
-There's one limit: every row is a delivery. So penalty runs between balls, or a run-out before the
-ball, go on a real delivery's row.
+Every row counts as a delivery. So penalty runs between balls, or a run-out before the ball, have to
+go on a real delivery's row.
+
+## Options
+
+| Option | What it does |
+|-|-|
+| `-o FILE` | It saves the picture, and doesn't print it. |
+| `--overs N` | It sets the most overs in an innings, up to 1,000. **That's 20 unless you say**, and the required rate and the result depend on it. |
+| `--wickets N` | It sets how many wickets end an innings, up to the default of 10. |
+| `--all-out` | It says that the log's last innings ended because nobody was left to bat. |
+| `--chart NAME` | It draws only `score`, `chase`, `overs`, `partnerships` or `scorecard`. Repeat it for several. The scorecard is drawn only when it's named, below the others. |
+| `--best-stands N` | It gives only each innings' N biggest partnerships a bar of their own. N is from 1 to 10. It changes no other chart. |
+
+The command exits with 1 for a mistake in the log, with 2 for a bad option or a log that can't be
+read, and with 3 if the picture can't be written.
+
+So that no log is lost, whatever its format, `-o` replaces an existing file only if it's empty or
+begins with `<svg`. Any other file is left alone, and the command exits with 2. The rule isn't for
+streams, such as `/dev/stdout` or a named pipe. The file is checked just before the save, once the
+whole input has been read, so the check can't see what another program writes in between.
 
 ## When nobody is left to bat
 
@@ -104,67 +120,78 @@ A turning point is a stretch of the chase over which the required rate rose or f
 a tenth of the innings, rounded up to whole overs. The biggest swing is picked first, then the
 biggest that doesn't overlap it, and then a third. Rates above 36 an over are left out.
 
-## What's proved and what's tested
+## What's proved
 
-The proofs cover the numbers and positions that the charts are drawn from. Reading the log's rows
-and the options is only tested, and so is drawing the SVG, with its words, its scales and the order
-of its rows. The proofs take `--overs`, `--wickets` and `--all-out` as given, so a wrong one can
-give a wrong rate or result.
+The proofs cover the numbers and positions that the charts are drawn from, for any deliveries. They
+take `--overs`, `--wickets` and `--all-out` as given, so a wrong one can give a wrong rate or
+result.
 
-For any deliveries, these are proved:
-
-- **Overs.** Each has the runs, extras and wickets of just its own deliveries, and they add up to
+- **Each over** has the runs, extras and wickets of just its own deliveries, and the overs add up to
   the innings' total. Every over but the last has six legal balls.
-- **Partnerships.** One ends at a dismissal or a change of pair, and nowhere else. Each has its own
+- **A partnership** ends at a dismissal or a change of pair, and nowhere else. Each has its own
   batters, runs, extras, balls and wicket, and they add up to the innings' total.
-- **The best partnerships.** N are chosen in an innings, or all if it has no more, and each ranks
-  above every one that isn't, ties included. With the gray bar's, their runs and balls add up to
-  the innings' runs and legal balls.
+- **The best partnerships** each rank above every one that isn't chosen, ties included. N are chosen
+  in an innings, or all if it has no more. With the gray bar's, their runs and balls add up to the
+  innings' runs and legal balls.
 - **Wides and no-balls** never count as balls in a score, an over, a partnership, a fall of wicket
   or the required rate. A batter does face a no-ball, though not a wide.
-- **Falls of wicket.** Each dismissal has its own, in order, with the right batter, over and score.
+- **Each dismissal** has its own fall of wicket, in order, with the right batter, over and score.
 - **The required rate** is right to the nearest hundredth, at the start and after each legal ball.
   There's none above 36 an over, or once the match is over, with or without `--all-out`.
-- **Turning points.** Each is the biggest swing that overlaps none picked before it, so no ball is
-  in two. They're in order of play, with the right rates, runs and wickets. Which of two equal
-  swings is picked, and which team a swing favors, are only tested.
+- **Each turning point** is the biggest swing that overlaps none picked before it, so no ball is in
+  two. They're in order of play, with the right rates, runs and wickets.
 - **Markers** on the chase, or on one innings' over bars, each get a place that touches no other.
-  That every dismissal has a marker, at the right spot, is only tested. So are the markers on the
-  partnerships and the scorecard.
-- **Batters.** Each line has that batter's own runs, balls faced, fours and sixes. Their runs and
+- **Each batter's line** has that batter's own runs, balls faced, fours and sixes. Their runs and
   the five kinds of extras add up to the innings' total. Every dismissal is on its batter's line and
-  no other, with the score and the way out. An undismissed batter is not out if they were in for the
-  last delivery, and otherwise retired. That one who neither scored nor was out has a line is only
-  tested.
-- **Bowlers.** Each has the balls, runs and maidens of their own deliveries, and only the wickets
-  that count for a bowler. If the log names bowlers, their balls add up to the innings' legal balls.
+  no other, with the score and the way out. An undismissed batter's line reads not out if they were
+  in for the last delivery, and otherwise retired.
+- **Each bowler** has the balls, runs and maidens of their own deliveries, and only the wickets that
+  count for a bowler. If the log names bowlers, their balls add up to the innings' legal balls.
   Their runs, with the byes, leg-byes and penalties, add up to its total.
 - **A bowler's wicket** is read only if it's the striker's, has no runs off the bat, and comes off a
-  delivery that could give one, so never with byes or leg-byes. That every possible wicket is
-  accepted is only tested.
-- **Strike rate and economy** are rounded to the nearest hundredth, with halves up. Dividing the
-  right figures for each is only tested.
-- **The result.** The winner, a tie and the margin, in runs or in wickets, are worked out right,
-  with or without `--all-out`, and so is whether a lone first innings has set its target. A winning
-  headline begins with the winner's name. The rest of the headline, including the margin that it
-  prints, is only tested.
-- **The end of an innings.** No innings goes on past its overs, its wickets or its target, and a
-  delivery that could still have been bowled is never refused as too late.
+  delivery that could give one, so never with byes or leg-byes.
+- **Strike rate and economy** are rounded to the nearest hundredth, with halves up.
+- **The result** has the right winner or tie, and the right margin in runs or in wickets, with or
+  without `--all-out`. Whether a lone first innings has set its target is right too. A winning
+  headline begins with the winner's name.
+- **No innings** goes on past its overs, its wickets or its target, and a delivery that could still
+  have been bowled is never refused as too late.
+- **Nothing is saved** until the whole input has been read, and `--out` has then passed its check.
 
-It's also proved that nothing is saved until the whole input has been read, and `--out` has then
-passed its check. Which files pass is only tested. The check comes just before the save, so it can't
-see what another program writes in between.
+## What's only tested
 
-These are only tested too: cutting names only where it's needed on the partnership chart, cutting
-them so that they can be told apart, keeping names off the scorecard's figures, and that the other
-charts ignore the three bowling columns. Arithmetic is checked for overflow at run time.
+- Reading the options and the log's rows is only tested. That includes accepting every possible
+  wicket, and ignoring the three bowling columns for the other charts.
+- Which files pass the check of `--out` is only tested.
+- Drawing the SVG is only tested, with its words, its scales and the order of its rows. That
+  includes the rest of the headline, such as the margin that it prints.
+- Tests check that every dismissal has a marker at the right spot, and that the markers on the
+  partnerships and the scorecard keep apart.
+- Tests check which of two equal swings is picked, and which team a swing favors.
+- Tests check that a batter who neither scored nor was out has a line, and that strike rate and
+  economy divide the right figures.
+- Tests check that names are cut only where it's needed on the partnership chart, that cut names can
+  be told apart, and that names stay off the scorecard's figures.
 
-test/pictures.py draws 410 random matches and a few odd ones, and compares what it reads back with
-the plain model in test/model.py. It measures the bars, both score lines, the target, the rate's
-line, the shaded bands and the markers to the nearest pixel, against the picture's own axes where
-it has them. It also reads the scoreboard, the captions and every line of the scorecard, with and
-without bowlers. It reads the partnerships again with `--best-stands`, and checks that the option
-changes no other chart. Some matches have `--all-out`, which has to change only the headline and the
-chase chart, and nothing once the innings is over. It checks that no later shape covers a marker,
-and that each line and band is one that a viewer would paint. It reads the SVG and doesn't render
-it, so it can't see how a viewer's fonts fit.
+Arithmetic is checked for overflow as the program runs.
+
+The widest test, test/pictures.py, draws 410 random matches and a few odd ones, and compares what it
+reads back with a plain model of the rules. It reads the words and figures of every chart, and
+measures the bars, lines, bands and markers to the nearest pixel. It checks that nothing covers a
+marker, and that `--best-stands` and `--all-out` change only what they should. It reads the SVG and
+doesn't render it, so it can't see how a viewer's fonts fit.
+
+## Working on it
+
+`stet prove` checks the proofs, and `stet test --scripts` runs all the tests. NOTES.md has the rules
+that must always hold, and the finer ones that this page leaves out.
+
+- src/main.stet is the command, and the only module that touches files. ball_log.stet reads a log
+  into a game, and screen.stet lays out the charts, each of which has its own module.
+- A module's tests are in the .tests file beside it. tool.tests runs the whole command for them, and
+  expected.tests has the layouts of the pictures that they compare byte for byte.
+- In test/, matches.py makes the matches, model.py says what's true of them, and each chart has a
+  file of checks.
+
+The spec functions in src/, and test/model.py, restate the rules on purpose. Don't merge them with
+the code that they check, or one slip would change both.
