@@ -204,6 +204,7 @@ test "a bowler's wicket is the striker's, with no runs off the bat, no byes and 
 
 test "off a wide, a bowler's wicket is stumped or hit-wicket" {
   expect bowling_problem("0,1,wide,Ann,Kim,{each("stumped,Joy", "hit-wicket,")}") is none
+  expect bowling_problem("0,3,wide,Ann,Kim,stumped,Joy") is none
   expect bowling_problem("0,1,wide,Ann,Kim,{each("bowled,", "caught,Joy", "lbw,")}")
     == :wicket_off_wide
 }
